@@ -1,0 +1,15 @@
+# Notes
+
+## Open questions
+- **Which pairs does a maximum gap bind?** It can't be every pair, or six lasers could never be both 21 days apart and within 42 of each other. So a minimum holds between every pair, and a maximum from A to B holds from an A to a later B with no other A or B between them. It doesn't demand that a B follows.
+- **What if a missed visit lets a maximum gap run out?** The planner never waives a studio's rule by itself. It leaves those sessions unplaced and says why, and the studio can then restart the course.
+- **Is one more session worth any number of moves?** We assume so, since it's paid for. All kinds of session count the same.
+
+## Rules that must always hold
+1. No two of my treatments are closer than the studio's minimum gap, even with other visits between them.
+2. I'm never planned to wait longer than the studio's maximum gap.
+3. I'm never being treated or still recovering on a date that I've protected, or on my big day.
+4. I'm only booked on a day when I can come: the studio is open, I'm not away, my package is valid, and my big day is still ahead.
+5. My sessions used, planned and unplaced always add up to the number that I bought.
+6. A repair moves few of my visits, and never changes the ones that I've had.
+7. I'm told which sessions don't fit, and never told that they can't when they could.
