@@ -1,0 +1,106 @@
+// A client's package: what she bought, when she can't come, and where each session stands.
+
+must only panic explicitly
+
+import json { Json }
+import time { Date }
+import ./calendar { Span }
+import ./studio { Kind, Studio }
+
+pub data Visit { date: Date, kind: Kind }
+
+pub data Course {
+  bought_on: Date,
+  // How many sessions of each kind she bought.
+  sessions: Map<Kind, Size>,
+  // She can't visit during a trip, but she may still be recovering.
+  trips: List<Span> = [],
+  // She's neither treated nor recovering on these days.
+  protected: List<Span> = [],
+  // It's protected too, and the course has to finish before it.
+  big_day: Date? = none,
+  used: List<Visit> = [],
+  planned: List<Visit> = [],
+  // The days of visits that she missed or called off. They aren't offered again.
+  missed: List<Date> = [],
+  // A maximum gap doesn't count from a visit before this day.
+  restarted_on: Date? = none,
+}
+
+pub Course is Json
+
+pub type CourseError = no_visit(Date) | in_future(Date) | unsettled(Visit) | overdrawn(Kind)
+
+pub CourseError is Shown {
+  fn text(self) -> Text {
+    match self {
+      :no_visit(date) => "no visit is planned on {date}"
+      :in_future(date) => "{date} is still to come, so nothing can have happened on it"
+      :unsettled(visit) => "say whether the {visit.kind} on {visit.date} was attended or missed"
+      :overdrawn(kind) => "more {kind} sessions are used or planned than were bought"
+    }
+  }
+}
+
+pub data Tally { bought: Size, used: Size, planned: Size, unplaced: Size }
+
+pub fn count_of(visits: [Visit], kind: Str) -> Size { visits.count(visit => visit.kind == kind) }
+
+pub fn Course.bought(self, kind: Str) -> Size { @sessions.get(kind) else 0 }
+
+pub fn Course.tally(self, kind: Str) -> Tally fails CourseError {
+  spec used_count = @used.count(visit => visit.kind == kind)
+  spec planned_count = @planned.count(visit => visit.kind == kind)
+  claim fails == (used_count + planned_count > (@sessions.get(kind) else 0))
+  claim if succeeds {
+    result.used == used_count
+      and result.planned == planned_count
+      and result.bought == (@sessions.get(kind) else 0)
+      and result.used + result.planned + result.unplaced == result.bought
+  }
+
+  bought = @bought(kind)
+  used = count_of(@used, kind)
+  planned = count_of(@planned, kind)
+  unplaced = Size.of(bought - used - planned) else fail :overdrawn(kind)
+  Tally { bought, used, planned, unplaced }
+}
+
+// Records that she came to the visit that was planned on this date.
+pub fn Course.attend(edit self, date: Date, today: Date) fails CourseError {
+  claim succeeds == (date <= today and (old @planned).any(visit => visit.date == date))
+  claim if fails { identical(self, old self) }
+  claim identical(self, Course { ..old self, used: @used, planned: @planned })
+
+  // That one session goes from planned to used, and no session appears or vanishes.
+  claim if succeeds {
+    @used.size == (old @used).size + 1 and @used[@used.size - 1].date == date
+  }
+
+  claim @used[..(old @used).size] == old @used
+  claim every kind: Kind {
+    count_of(@used, kind) + count_of(@planned, kind)
+      == count_of(old @used, kind) + count_of(old @planned, kind)
+  }
+
+  at = @planned.find_where(visit => visit.date == date) else fail :no_visit(date)
+  if date > today { fail :in_future(date) }
+  @used.push(@planned.remove(at))
+}
+
+// Refuses a course that can't be planned safely from today. A past visit that's still only planned
+// isn't taken as missed: if she did have it, the next one could be booked too soon after.
+pub fn Course.validate(self, studio: Studio, today: Date) {
+  for kind, _ in @sessions { studio.validate_kind(kind) }
+  for visit in @planned {
+    _ = @tally(visit.kind)
+    if visit.date < today and not @missed.has(visit.date) { fail CourseError.unsettled(visit) }
+  }
+
+  for visit in @used {
+    _ = @tally(visit.kind)
+    if visit.date > today { fail CourseError.in_future(visit.date) }
+  }
+
+  if @restarted_on is some(date) and date > today { fail CourseError.in_future(date) }
+}

@@ -1,0 +1,56 @@
+import ./samples { course_of, date, seoul_studio, visit }
+import ./studio { StudioError }
+
+fn booked_course() -> Course {
+  Course {
+    ..course_of([("laser", 3), ("facial", 1)]),
+    planned: [visit("laser", "2027-01-04"), visit("laser", "2027-01-25")],
+  }
+}
+
+test "attending a visit turns a planned session into a used one" {
+  var course = booked_course()
+  expect course.tally("laser") == Tally { bought: 3, used: 0, planned: 2, unplaced: 1 }
+
+  course.attend(date("2027-01-04"), date("2027-01-05"))
+  expect course.used == [visit("laser", "2027-01-04")]
+  expect course.tally("laser") == Tally { bought: 3, used: 1, planned: 1, unplaced: 1 }
+  expect course.tally("facial") == Tally { bought: 1, used: 0, planned: 0, unplaced: 1 }
+}
+
+test "a visit can't be attended early, or twice" {
+  var course = booked_course()
+  today = date("2027-01-04")
+  expect course.attend(date("2027-01-25"), today) fails :in_future(_)
+  course.attend(today, today)
+  expect course.attend(today, today) fails :no_visit(_)
+}
+
+test "a past visit has to be attended or missed" {
+  var course = booked_course()
+  course.validate(seoul_studio(), date("2027-01-04"))
+  expect course.validate(seoul_studio(), date("2027-01-05")) fails CourseError.unsettled(_)
+
+  course.missed.push(date("2027-01-04"))
+  course.validate(seoul_studio(), date("2027-01-05"))
+}
+
+test "sessions that weren't bought are refused" {
+  kind = each("facial", "peel")
+  var course = booked_course()
+  course.used = [visit(kind, "2027-01-02"), visit(kind, "2027-01-03")]
+  expect course.validate(seoul_studio(), date("2027-01-04")) fails CourseError.overdrawn(_)
+}
+
+test "a kind that the studio doesn't offer is refused" {
+  expect course_of([("lazer", 1)])
+    .validate(seoul_studio(), date("2027-01-04")) fails StudioError.unknown_kind("lazer")
+}
+
+test "a visit or a restart that's recorded for a later day is refused" {
+  today = date("2027-01-04")
+  early_visit = Course { ..booked_course(), used: [visit("facial", "2027-01-05")] }
+  early_restart = Course { ..booked_course(), restarted_on: date("2027-01-05") }
+  expect early_visit.validate(seoul_studio(), today) fails CourseError.in_future(_)
+  expect early_restart.validate(seoul_studio(), today) fails CourseError.in_future(_)
+}
