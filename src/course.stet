@@ -66,6 +66,11 @@ pub fn Course.tally(self, kind: Str) -> Tally fails CourseError {
   Tally { bought, used, planned, unplaced }
 }
 
+// Whether a maximum gap counts from this visit.
+pub fn Course.starts_a_wait(self, visit: Visit) -> Bool {
+  visit.date >= (@restarted_on else visit.date)
+}
+
 // Records that she came to the visit that was planned on this date.
 pub fn Course.attend(edit self, date: Date, today: Date) fails CourseError {
   claim succeeds == (date <= today and (old @planned).any(visit => visit.date == date))

@@ -1,0 +1,131 @@
+// What makes a plan acceptable. The search proposes dates, and these rules decide. They read the
+// studio's gaps for themselves, so that a slip in the search's tables can't also be a slip here.
+
+must only panic explicitly
+
+import time { Date, days_between }
+import ./calendar { weekday_of }
+import ./course { Course, Visit }
+import ./studio { Gap, Studio }
+
+// Whether every planned visit keeps every rule. Visits that were used are facts: they bind the
+// planned ones, but aren't judged themselves.
+pub fn is_sound(studio: Studio, course: Course, today: Date) -> Bool {
+  // No two treatments are closer than a minimum that the studio lists, whatever lies between them.
+  claim if result { are_all_spaced(studio.gaps, course.used, course.planned) }
+
+  // No day of a treatment or its recovery is a protected day, and all come before the big day.
+  claim if result {
+    every visit in course.planned {
+      every day: Date {
+        if 0 <= days_between(visit.date, day) <= (studio.recovery_days.get(visit.kind) else 0) {
+          not course.protected.any(span => span.first <= day <= span.last)
+            and (course.big_day is none or course.big_day is some(big_day) and day < big_day)
+        }
+      }
+    }
+  }
+
+  // She's never booked in the past, on a closing day, on a trip, or outside the package's validity.
+  claim if result {
+    every visit in course.planned {
+      visit.date >= today
+        and 0 <= days_between(course.bought_on, visit.date) < studio.validity_days
+        and not studio.closed_weekdays.has(weekday_of(visit.date))
+        and not studio.closed.any(span => span.first <= visit.date <= span.last)
+        and not course.trips.any(span => span.first <= visit.date <= span.last)
+    }
+  }
+
+  course.planned.all(visit => can_book(studio, course, visit, today))
+    and keeps_minimum_gaps(studio, course)
+    and keeps_maximum_gaps(studio, course)
+}
+
+spec fn are_all_spaced(gaps: [Gap], used: [Visit], planned: [Visit]) -> Bool {
+  every at, later in planned {
+    (every earlier in used { is_spaced(gaps, earlier, later) })
+      and every earlier in planned[..at] { is_spaced(gaps, earlier, later) }
+  }
+}
+
+spec fn is_spaced(gaps: [Gap], earlier: Visit, later: Visit) -> Bool {
+  days = days_between(earlier.date, later.date)
+  days >= 1 and every gap in gaps {
+    if gap.from == earlier.kind and gap.to == later.kind { days >= gap.min_days }
+  }
+}
+
+// Whether the calendar allows this visit, leaving the other visits aside.
+pub fn can_book(studio: Studio, course: Course, visit: Visit, today: Date) -> Bool {
+  recovery = studio.recovery(visit.kind)
+  if course.big_day is some(big_day) and days_between(visit.date, big_day) <= recovery {
+    return false
+  }
+
+  visit.date >= today
+    and 0 <= days_between(course.bought_on, visit.date) < studio.validity_days
+    and studio.is_open(visit.date)
+    and not course.trips.any(trip => trip.has(visit.date))
+    and not course.missed.has(visit.date)
+    and not course.protected.any(span => span.is_touched(visit.date, recovery))
+}
+
+// This also requires the planned visits to be in order, and after the used ones.
+fn keeps_minimum_gaps(studio: Studio, course: Course) -> Bool {
+  claim if result { are_all_spaced(studio.gaps, course.used, course.planned) }
+
+  for at, later in course.planned {
+    if not is_far_from_all(studio, course.used, later) { return false }
+    if not is_far_from_all(studio, course.planned[..at], later) { return false }
+  }
+
+  true
+}
+
+fn is_far_from_all(studio: Studio, visits: [Visit], later: Visit) -> Bool {
+  claim if result {
+    every earlier in visits { is_spaced(studio.gaps, earlier, later) }
+  }
+
+  for earlier in visits {
+    if not is_far_enough(studio, earlier, later) { return false }
+  }
+
+  true
+}
+
+fn is_far_enough(studio: Studio, earlier: Visit, later: Visit) -> Bool {
+  claim if result { is_spaced(studio.gaps, earlier, later) }
+
+  days = days_between(earlier.date, later.date)
+  if studio.gaps.any(gap => joins(gap, earlier, later)) {
+    return studio.gaps.all(gap => not joins(gap, earlier, later) or days >= gap.min_days)
+  }
+
+  days > studio.recovery(earlier.kind)
+    and studio.gaps.all(gap => not joins(gap, later, earlier) or days >= gap.min_days)
+}
+
+fn keeps_maximum_gaps(studio: Studio, course: Course) -> Bool {
+  visits = course.used + course.planned
+  visits.all(earlier => {
+    not course.starts_a_wait(earlier) or course.planned.all(later => {
+      not is_too_far(studio, earlier, later) or is_either_kind_between(visits, earlier, later)
+    })
+  })
+}
+
+fn is_too_far(studio: Studio, earlier: Visit, later: Visit) -> Bool {
+  days = days_between(earlier.date, later.date)
+  studio.gaps.any(gap => gap.max_days is some(most) and days > most and joins(gap, earlier, later))
+}
+
+fn is_either_kind_between(visits: [Visit], earlier: Visit, later: Visit) -> Bool {
+  visits.any(visit => {
+    earlier.date < visit.date < later.date
+      and (visit.kind == earlier.kind or visit.kind == later.kind)
+  })
+}
+
+fn joins(gap: Gap, from: Visit, to: Visit) -> Bool { gap.from == from.kind and gap.to == to.kind }
