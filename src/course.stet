@@ -71,6 +71,13 @@ pub fn Course.starts_a_wait(self, visit: Visit) -> Bool {
   visit.date >= (@restarted_on else visit.date)
 }
 
+// The date of the used visit from which the maximum gap between these two kinds is now running.
+pub fn Course.waiting_since(self, from: Str, to: Str) -> Date? {
+  latest = try @used.filter(visit => visit.kind == from).max_by(visit => visit.date)
+  is_followed = @used.any(visit => visit.kind == to and visit.date > latest.date)
+  if @starts_a_wait(latest) and not is_followed { latest.date } else { none }
+}
+
 // Records that she came to the visit that was planned on this date.
 pub fn Course.attend(edit self, date: Date, today: Date) fails CourseError {
   claim succeeds == (date <= today and (old @planned).any(visit => visit.date == date))

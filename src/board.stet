@@ -1,0 +1,107 @@
+// A course as the search sees it: kinds are positions in a list, and days count from the first one
+// that can be booked.
+
+import time { Date, days_between }
+import ./course { Course, Visit, count_of }
+import ./rules
+import ./studio { Kind, Studio }
+
+// The sessions of one kind.
+pub data Series {
+  kind: Kind,
+  // The sessions that aren't used yet, but no more than there are days.
+  left: Size,
+  // For each day, the first one from then on that the calendar and the used visits allow.
+  next_free: List<Int?>,
+  // How this kind may follow each series.
+  after: List<Spacing>,
+}
+
+pub data Spacing {
+  min: Int,
+  max: Int?,
+  // The last day that a maximum gap from a used visit allows. It lapses with the first planned
+  // visit of either kind.
+  due: Int?,
+}
+
+pub data Board { start: Date, days: Size, series: List<Series> }
+
+// The course has to be valid for this studio and this day.
+pub fn Board.new(studio: Studio, course: Course, today: Date) -> Board {
+  start = max(today, course.bought_on)
+  days = days_worth_trying(studio, course, start)
+  var board = Board { start, days, series: [] }
+  kinds = course.sessions.keys()
+  for kind in kinds {
+    board.series.push(Series {
+      kind,
+      left: min(course.bought(kind) - count_of(course.used, kind), days),
+      next_free: next_free_days(board, studio, course, kind),
+      after: kinds.map(earlier => spacing(studio, course, start, earlier, kind)),
+    })
+  }
+
+  board
+}
+
+pub fn Board.date_of(self, day: Int) -> Date {
+  @start.plus_days(day) else panic("a board ends within the calendar")
+}
+
+pub fn Series.free_from(self, day: Int) -> Int? {
+  if day < @next_free.size { @next_free[day] } else { none }
+}
+
+// A package may be valid for centuries. But once the dates that anyone named are past, every week
+// is alike, so a plan gains nothing by waiting a week more than the longest minimum gap.
+fn days_worth_trying(studio: Studio, course: Course, start: Date) -> Size {
+  last_date = Date { year: 9999, month: 12, day: 31 }
+  valid_days = studio.validity_days - days_between(course.bought_on, start)
+  days_to_end = if course.big_day is some(big_day) {
+    days_between(start, big_day)
+  } else {
+    days_between(start, last_date) + 1
+  }
+
+  days = max(min(valid_days, days_to_end), 0)
+
+  var named = (studio.closed + course.trips + course.protected).map(span => span.last)
+  named.extend(course.missed + course.planned.map(visit => visit.date))
+  irregular_days = max(days_between(start, named.max() else start), 0)
+
+  var longest_gap = 0, sessions = 0
+  for from, bought in course.sessions {
+    sessions += min(bought, days)
+    for to, _ in course.sessions { longest_gap = max(longest_gap, studio.min_gap(from, to)) }
+  }
+
+  min(days, irregular_days + (sessions + 1) * (longest_gap + 7))
+}
+
+fn next_free_days(board: Board, studio: Studio, course: Course, kind: Str) -> List<Int?> {
+  var first_day = 0
+  for used in course.used {
+    first_day =
+      max(first_day, days_between(board.start, used.date) + studio.min_gap(used.kind, kind))
+  }
+
+  var next_free = List<Int?>.filled(board.days, none), next: Int? = none
+  for day in reverse 0..board.days {
+    visit = Visit { date: board.date_of(day), kind }
+    if day >= first_day and rules.can_book(studio, course, visit, board.start) { next = day }
+    next_free[day] = next
+  }
+
+  next_free
+}
+
+fn spacing(studio: Studio, course: Course, start: Date, from: Str, to: Str) -> Spacing {
+  max_gap = studio.max_gap(from, to)
+  var due: Int? = none
+  if max_gap is some(days) and course.waiting_since(from, to) is some(date) {
+    due = days_between(start, date) + days
+  }
+
+  Spacing { min: studio.min_gap(from, to), max: max_gap, due }
+}
