@@ -1,0 +1,121 @@
+// Finds the dates for visits whose order has been chosen.
+//
+// Every rule can only push a visit later: a minimum gap pushes the second of a pair, and a maximum
+// pulls the first one after it. So pushing until nothing moves gives the earliest dates for that
+// order, and if a visit falls off the end, the order has no dates at all.
+
+import ./board { Board }
+
+pub data Step {
+  series: Size,
+  day: Int,
+  // It can't be pushed beyond this day.
+  latest: Int,
+  // The position of the next step in the same series.
+  successor: Size? = none,
+}
+
+pub type Draft {
+  pub readonly steps: List<Step>,
+  // The position of the last step in each series.
+  last_of: List<Size?>,
+}
+
+pub fn Draft.new(board: Board) -> Draft {
+  Draft { steps: [], last_of: List<Size?>.filled(board.series.size, none) }
+}
+
+// Returns the draft with one more visit at its end, or none if no dates would suit.
+pub fn Draft.followed_by(self, board: Board, series: Size) -> Draft? {
+  day = try @earliest(board, series)
+  var latest = board.days - 1
+  for other in 0..@last_of.size {
+    latest = min(latest, try @latest_after(board, other, series, day))
+  }
+
+  position = @steps.size
+  var next = Draft { steps: @steps + [Step { series, day, latest }], last_of: @last_of }
+  if @last_of[series] is some(previous) { next.steps[previous].successor = position }
+  next.last_of[series] = position
+  if next.settle(board) { next } else { none }
+}
+
+// The first day on which the next visit in this series could be.
+pub fn Draft.earliest(self, board: Board, series: Size) -> Int? {
+  var day = 0
+  for other, last in @last_of {
+    if last is some(at) {
+      day = max(day, @steps[at].day + board.series[series].after[other].min)
+    }
+  }
+
+  board.series[series].free_from(day)
+}
+
+// The last day that the maximum gap from series `from` could allow for the next visit in `to`, or
+// none if it's already certain that neither `day` nor a later one will do.
+pub fn Draft.latest_after(self, board: Board, from: Size, to: Size, day: Int) -> Int? {
+  spacing = board.series[to].after[from]
+  var latest = board.days - 1
+  if @last_of[from] is some(at) {
+    if spacing.max is some(max_gap) and at >= (@last_of[to] else at) {
+      // Without this test, the two ends would push each other all the way to the last day.
+      if day > @steps[at].day + max_gap and @shortest_span(board, at, to) > max_gap { return none }
+      latest = min(latest, @steps[at].latest + max_gap)
+    }
+  } else if @last_of[to] is none and spacing.due is some(due) {
+    latest = min(latest, due)
+  }
+
+  if day <= latest { latest } else { none }
+}
+
+// The days that minimum gaps alone put between the step at `first` and a new visit in `series`.
+fn Draft.shortest_span(self, board: Board, first: Size, series: Size) -> Int {
+  var ready = List.filled(board.series.size, 0)
+  for step in @steps[first..] {
+    day = ready[step.series]
+    for other, each in board.series {
+      ready[other] = max(ready[other], day + each.after[step.series].min)
+    }
+  }
+
+  ready[series]
+}
+
+// Pushes visits later until the last one keeps its gaps too. Returns false if that can't be done.
+fn Draft.settle(edit self, board: Board) -> Bool {
+  var at = @steps.size - 1
+  while at < @steps.size {
+    series = board.series[@steps[at].series]
+    first = @first_that_binds(at)
+    var day = @steps[at].day
+    for earlier in @steps[first..at] {
+      day = max(day, earlier.day + series.after[earlier.series].min)
+    }
+
+    day = series.free_from(day) else return false
+    if day > @steps[at].latest { return false }
+    @steps[at].day = day
+
+    var resume_at = at + 1
+    for position in first..at {
+      edit earlier = @steps[position]
+      max_gap = series.after[earlier.series].max else continue
+      if (earlier.successor else at) >= at and day - earlier.day > max_gap {
+        earlier.day = day - max_gap
+        resume_at = min(resume_at, position)
+      }
+    }
+
+    at = resume_at
+  }
+
+  true
+}
+
+// A step needn't look behind the previous one in its series, which has kept the same minimum gaps
+// and has ended any wait.
+fn Draft.first_that_binds(self, at: Size) -> Size {
+  @steps[..at].find_last_where(step => step.series == @steps[at].series) else 0
+}
