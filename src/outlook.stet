@@ -1,0 +1,57 @@
+// The best that one series could score if it had the calendar to itself. The other kinds can only
+// get in its way, so the sum over all series is a ceiling on any plan's score.
+
+import ./board { Board }
+
+pub type Outlook { rows: List<Row> }
+
+// For a number of sessions left, the best score with the next visit on each day, or from it on.
+data Row { on: List<Int>, from: List<Int> }
+
+pub fn Outlook.new(board: Board, series: Size) -> Outlook {
+  nothing = List.filled(board.days, 0)
+  var rows: List<Row> = [Row { on: nothing, from: nothing }]
+  for _ in 0..board.series[series].left {
+    row = with_one_more(board, series, rows[rows.size - 1].on)
+    if row.on == rows[rows.size - 1].on { break }  // No further session would fit either.
+    rows.push(row)
+  }
+
+  Outlook { rows }
+}
+
+// The best score for `left` sessions, if the next of them is between these two days.
+pub fn Outlook.best(self, left: Size, first: Int, last: Int) -> Int {
+  row = @rows[min(left, @rows.size - 1)]
+  if last == row.on.size - 1 { row.from[first] } else { row.on[first..=last].max() else 0 }
+}
+
+fn with_one_more(board: Board, index: Size, rest: [Int]) -> Row {
+  series = board.series[index]
+  spacing = series.after[index]
+  var on = List.filled(board.days, 0), from = List.filled(board.days, 0), best = 0
+
+  // The days in reach for the following visit, without any that a nearer one matches. So the
+  // farthest is the best.
+  var in_reach = Deque<Int>()
+  for day in reverse 0..board.days {
+    nearest = day + spacing.min
+    if nearest < board.days {
+      while in_reach.first() is some(next) and rest[next] <= rest[nearest] {
+        _ = in_reach.pop_front()
+      }
+
+      in_reach.push_front(nearest)
+    }
+
+    if spacing.max is some(most) and in_reach.last() == day + most + 1 { _ = in_reach.pop_back() }
+    if series.free_from(day) == day {
+      on[day] = 1 + (in_reach.last().map(next => rest[next]) else 0)
+    }
+
+    best = max(best, on[day])
+    from[day] = best
+  }
+
+  Row { on, from }
+}
