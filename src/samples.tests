@@ -6,12 +6,15 @@ import ./course { Course, Visit }
 import ./studio { Studio }
 
 pub const studio_json: [u8] = embed "../examples/studio.json"
+pub const bride_json: [u8] = embed "../examples/bride.json"
 
 pub fn date(text: Str) -> Date { Date.read(text) else panic("that's a date") }
 
 pub fn span(text: Str) -> Span { Span.read(text) else panic("that's a span") }
 
 pub fn seoul_studio() -> Studio { json.decode_strict<Studio>(studio_json) }
+
+pub fn bride() -> Course { json.decode_strict<Course>(bride_json) }
 
 pub fn visit(kind: Str, day: Str) -> Visit { Visit { date: date(day), kind } }
 

@@ -1,0 +1,42 @@
+// The library's entry: proposes dates for a course.
+
+import time { Date }
+import ./board { Board }
+import ./course { Course, Visit }
+import ./rules
+import ./search
+import ./studio { Studio }
+
+pub data Proposal {
+  // The course with its new plan.
+  course: Course,
+}
+
+// Plans as many of the unused sessions as will fit, from today on.
+pub fn plan(
+  studio: Studio,
+  course: Course,
+  today: Date,
+  effort: Int = search.default_effort,
+) -> Proposal {
+  claim if succeeds { rules.is_sound(studio, result.course, today) }
+  claim if succeeds {
+    identical(result.course, Course { ..course, planned: result.course.planned })
+  }
+
+  studio.validate()
+  course.validate(studio, today)
+
+  board = Board.new(studio, course, today)
+  found = search.best_order(board, effort)
+  planned = found.draft.steps.map(step => {
+    Visit { date: board.date_of(step.day), kind: board.series[step.series].kind }
+  })
+
+  proposed = Course { ..course, planned }
+  if not rules.is_sound(studio, proposed, today) {
+    panic("the search proposed a plan that breaks a rule")
+  }
+
+  Proposal { course: proposed }
+}
