@@ -1,3 +1,4 @@
+import ./model
 import ./samples { bride, course_of, date, seoul_studio, span, visit }
 
 fn first_plan(course: Course) -> Proposal { plan(seoul_studio(), course, course.bought_on) }
@@ -21,4 +22,11 @@ test "an empty or expired package has an empty plan" {
   expect first_plan(course_of([])).course.planned.is_empty()
   expect first_plan(course_of([("laser", 0)])).course.planned.is_empty()
   expect plan(seoul_studio(), bride(), date("2031-01-01")).course.planned.is_empty()
+}
+
+test "a plan places as many sessions as the model can" (seed: u32) {
+  world = model.random_world(seed)
+  planned = plan(world.studio, world.course, world.today).course.planned
+  expect world.allows(planned)
+  expect planned.size == world.best_score()
 }

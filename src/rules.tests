@@ -1,3 +1,4 @@
+import ./model
 import ./samples { course_of, date, seoul_studio, span, visit }
 
 fn package() -> Course { course_of([("laser", 3), ("peel", 2), ("facial", 3)]) }
@@ -79,4 +80,17 @@ test "a visit can't be in the past, on a closed or missed day, or after expiry" 
   refused = each("2027-01-04", "2027-01-06", "2027-01-10", "2027-03-01", "2027-07-03")
   expect not allows(course, [visit("laser", refused)])
   expect allows(course, [visit("laser", "2027-07-02")])
+}
+
+test "the rules accept just what the model does" {
+  var accepted = 0
+  for seed in 0..5_000 {
+    world = model.random_world(seed)
+    planned = world.random_visits(seed)
+    is_allowed = world.allows(planned)
+    expect is_sound(world.studio, Course { ..world.course, planned }, world.today) == is_allowed
+    if is_allowed and planned.size >= 2 { accepted += 1 }
+  }
+
+  expect accepted > 50
 }

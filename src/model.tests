@@ -1,0 +1,169 @@
+// A slow, plain planner for small worlds, which tries every kind on every day. It's written from
+// NOTES.md and README.md, and calls none of the library's code.
+import random
+import time { Date }
+import ./calendar { Span, Weekday }
+import ./course { Course, Visit }
+import ./studio { Gap, Studio }
+
+const kinds: List<Text> = ["a", "b", "c"]
+
+// Every world's last valid day comes before this one.
+const days_in_world = 24
+
+pub data World { studio: Studio, course: Course, today: Date }
+
+// Day 0 is a Monday.
+fn day(number: Int) -> Date { Date.from_day_number(20_822 + number) }
+
+fn number_of(date: Date) -> Int { date.day_number() - 20_822 }
+
+pub fn random_world(seed: Int) -> World {
+  var rng = random.new(seed)
+  today = rng.below(6)
+  var course = Course {
+    bought_on: day(rng.below(3)),
+    sessions: Map(),
+    trips: random_spans(edit rng, 7),
+    protected: random_spans(edit rng, 2),
+    big_day: if rng.chance(0.3) { day(8 + rng.below(16)) } else { none },
+    restarted_on: if rng.chance(0.2) { day(rng.below(today + 1)) } else { none },
+  }
+
+  for kind in kinds {
+    used = if rng.chance(0.3) { 1 + rng.below(2) } else { 0 }
+    for _ in 0..used {
+      course.used.push(Visit { date: day(today - rng.below(6)), kind })
+    }
+
+    course.sessions[kind] = used + rng.below(3)
+  }
+
+  World { studio: random_studio(edit rng), course, today: day(today) }
+}
+
+fn random_studio(edit rng: random.Rng) -> Studio {
+  var studio = Studio {
+    recovery_days: Map(),
+    closed: random_spans(edit rng, 3),
+    validity_days: 10 + rng.below(12),
+  }
+
+  for weekday in Weekday.all {
+    if rng.chance(0.15) { studio.closed_weekdays.push(weekday) }
+  }
+
+  for from in kinds {
+    studio.recovery_days[from] = rng.below(3)
+    for to in kinds {
+      if rng.chance(0.5) { continue }
+      min_days = 1 + rng.below(5)
+      max_days: Int? = if rng.chance(0.6) { min_days + rng.below(4) } else { none }
+      studio.gaps.push(Gap { from, to, min_days, max_days })
+    }
+  }
+
+  studio
+}
+
+fn random_spans(edit rng: random.Rng, longest: Int) -> List<Span> {
+  var spans = List<Span>()
+  for _ in 0..rng.below(3) {
+    first = rng.below(days_in_world)
+    spans.push(Span { first: day(first), last: day(first + rng.below(longest)) })
+  }
+
+  spans
+}
+
+fn is_in(spans: [Span], number: Int) -> Bool {
+  spans.any(span => number_of(span.first) <= number <= number_of(span.last))
+}
+
+fn World.recovery(self, kind: Str) -> Int { @studio.recovery_days.get(kind) else panic("a kind") }
+
+fn World.listed(self, from: Str, to: Str) -> Gap? {
+  @studio.gaps.first_where(gap => gap.from == from and gap.to == to)
+}
+
+fn World.is_free(self, visit: Visit) -> Bool {
+  number = number_of(visit.date)
+  bought = number_of(@course.bought_on)
+  for healing in number..=number + @recovery(visit.kind) {
+    if is_in(@course.protected, healing) { return false }
+    if @course.big_day is some(big_day) and healing >= number_of(big_day) { return false }
+  }
+
+  number >= number_of(@today)
+    and bought <= number < bought + @studio.validity_days
+    and not @studio.closed_weekdays.has(Weekday.all[number % 7])
+    and not is_in(@studio.closed + @course.trips, number)
+    and not @course.missed.has(visit.date)
+}
+
+// Whether a visit may come after all of these, which include the used ones.
+fn World.may_follow(self, before: [Visit], visit: Visit) -> Bool {
+  bought = @course.sessions.get(visit.kind) else 0
+  if before.count(earlier => earlier.kind == visit.kind) >= bought { return false }
+  if not @is_free(visit) { return false }
+
+  for earlier in before {
+    days = number_of(visit.date) - number_of(earlier.date)
+    gap = @listed(earlier.kind, visit.kind) else {
+      if days <= @recovery(earlier.kind) { return false }
+      if days < (@listed(visit.kind, earlier.kind)?.min_days else 0) { return false }
+      continue
+    }
+
+    if days < gap.min_days { return false }
+    is_nearest = not before.any(other => {
+      other.date > earlier.date and (other.kind == gap.from or other.kind == gap.to)
+    })
+
+    is_forgiven = @course.restarted_on is some(restart) and earlier.date < restart
+    if is_nearest and not is_forgiven and days > (gap.max_days else days) { return false }
+  }
+
+  true
+}
+
+pub fn World.allows(self, planned: [Visit]) -> Bool {
+  every at, visit in planned { @may_follow(@course.used + planned[..at], visit) }
+}
+
+// The most sessions that any plan places.
+pub fn World.best_score(self) -> Int {
+  var visits = copy @course.used
+  @best_from(0, edit visits)
+}
+
+fn World.best_from(self, first_day: Int, edit visits: List<Visit>) -> Int {
+  var best = visits.size - @course.used.size
+  for number in first_day..days_in_world {
+    for kind in kinds {
+      visit = Visit { date: day(number), kind }
+      if not @may_follow(visits, visit) { continue }
+      visits.push(visit)
+      best = max(best, @best_from(number + 1, edit visits))
+      _ = visits.pop()
+    }
+  }
+
+  best
+}
+
+// A few visits in order, which may or may not keep the rules.
+pub fn World.random_visits(self, seed: Int) -> List<Visit> {
+  var rng = random.stream(seed, 1), visits = List<Visit>(), number = number_of(@today) - 1
+  for kind in rng.sample(kinds + kinds, rng.below(5)) {
+    if (@course.used + visits).count(visit => visit.kind == kind)
+        < (@course.sessions.get(kind) else 0) {
+      number += 1 + rng.below(4)
+      visits.push(Visit { date: day(number), kind })
+    }
+  }
+
+  visits
+}
+
+expect day(0) == Date { year: 2027, month: 1, day: 4 }
