@@ -13,6 +13,8 @@ pub data Series {
   left: Size,
   // For each day, the first one from then on that the calendar and the used visits allow.
   next_free: List<Int?>,
+  // The days of the old plan's visits that are still free, in order.
+  booked: List<Int>,
   // How this kind may follow each series.
   after: List<Spacing>,
 }
@@ -25,19 +27,31 @@ pub data Spacing {
   due: Int?,
 }
 
-pub data Board { start: Date, days: Size, series: List<Series> }
+pub data Board {
+  start: Date,
+  days: Size,
+  series: List<Series>,
+  // A plan scores this for each session that it places, and 1 more for each visit that it doesn't
+  // move. It's enough that one more session outweighs any number of moves.
+  session_worth: Int,
+}
 
 // The course has to be valid for this studio and this day.
 pub fn Board.new(studio: Studio, course: Course, today: Date) -> Board {
   start = max(today, course.bought_on)
   days = days_worth_trying(studio, course, start)
-  var board = Board { start, days, series: [] }
+  var board = Board { start, days, series: [], session_worth: course.planned.size + 1 }
   kinds = course.sessions.keys()
   for kind in kinds {
+    next_free = next_free_days(board, studio, course, kind)
+    old_days = course.planned
+      .filter(visit => visit.kind == kind)
+      .map(visit => days_between(start, visit.date))
     board.series.push(Series {
       kind,
       left: min(course.bought(kind) - count_of(course.used, kind), days),
-      next_free: next_free_days(board, studio, course, kind),
+      next_free,
+      booked: old_days.filter(day => 0 <= day < days and next_free[day] == day).sorted(),
       after: kinds.map(earlier => spacing(studio, course, start, earlier, kind)),
     })
   }

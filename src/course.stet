@@ -100,6 +100,17 @@ pub fn Course.attend(edit self, date: Date, today: Date) fails CourseError {
   @used.push(@planned.remove(at))
 }
 
+// Records that she missed the visit on this date, or can't come to it. The visit stays in the plan
+// until that's repaired, so that the repair can say where it went.
+pub fn Course.miss(edit self, date: Date) fails CourseError {
+  claim succeeds == @planned.any(visit => visit.date == date)
+  claim @missed.has(date) or fails
+  claim identical(self, Course { ..old self, missed: @missed })
+
+  if not @planned.any(visit => visit.date == date) { fail :no_visit(date) }
+  @missed.push_unique(date)
+}
+
 // Refuses a course that can't be planned safely from today. A past visit that's still only planned
 // isn't taken as missed: if she did have it, the next one could be booked too soon after.
 pub fn Course.validate(self, studio: Studio, today: Date) {

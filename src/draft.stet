@@ -25,10 +25,14 @@ pub fn Draft.new(board: Board) -> Draft {
   Draft { steps: [], last_of: List<Size?>.filled(board.series.size, none) }
 }
 
-// Returns the draft with one more visit at its end, or none if no dates would suit.
-pub fn Draft.followed_by(self, board: Board, series: Size) -> Draft? {
-  day = try @earliest(board, series)
-  var latest = board.days - 1
+// Returns the draft with one more visit at its end, or none if no dates would suit. A visit that's
+// pinned to a day is never pushed off it.
+pub fn Draft.followed_by(self, board: Board, series: Size, pinned_to: Int? = none) -> Draft? {
+  earliest = try @earliest(board, series)
+  day = pinned_to else earliest
+  if day < earliest { return none }
+
+  var latest = pinned_to else (board.days - 1)
   for other in 0..@last_of.size {
     latest = min(latest, try @latest_after(board, other, series, day))
   }

@@ -131,14 +131,18 @@ pub fn World.allows(self, planned: [Visit]) -> Bool {
   every at, visit in planned { @may_follow(@course.used + planned[..at], visit) }
 }
 
-// The most sessions that any plan places.
-pub fn World.best_score(self) -> Int {
+// How many sessions a plan places, and then how many of the old visits it keeps.
+pub fn World.score(self, planned: [Visit]) -> (Int, Int) {
+  (planned.size, planned.count(visit => @course.planned.has(visit)))
+}
+
+pub fn World.best_score(self) -> (Int, Int) {
   var visits = copy @course.used
   @best_from(0, edit visits)
 }
 
-fn World.best_from(self, first_day: Int, edit visits: List<Visit>) -> Int {
-  var best = visits.size - @course.used.size
+fn World.best_from(self, first_day: Int, edit visits: List<Visit>) -> (Int, Int) {
+  var best = @score(visits[@course.used.size..])
   for number in first_day..days_in_world {
     for kind in kinds {
       visit = Visit { date: day(number), kind }

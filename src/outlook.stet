@@ -46,7 +46,8 @@ fn with_one_more(board: Board, index: Size, rest: [Int]) -> Row {
 
     if spacing.max is some(most) and in_reach.last() == day + most + 1 { _ = in_reach.pop_back() }
     if series.free_from(day) == day {
-      on[day] = 1 + (in_reach.last().map(next => rest[next]) else 0)
+      worth = board.session_worth + Int(series.booked.has(day))
+      on[day] = worth + (in_reach.last().map(next => rest[next]) else 0)
     }
 
     best = max(best, on[day])

@@ -12,7 +12,8 @@ pub data Proposal {
   course: Course,
 }
 
-// Plans as many of the unused sessions as will fit, from today on.
+// Plans as many of the unused sessions as will fit, from today on. If the course has a plan
+// already, it moves as few of those visits as it can.
 pub fn plan(
   studio: Studio,
   course: Course,
@@ -39,4 +40,19 @@ pub fn plan(
   }
 
   Proposal { course: proposed }
+}
+
+// Plans again after the visits on these dates were missed or called off.
+pub fn repair(
+  studio: Studio,
+  take course: Course,
+  missed: [Date],
+  today: Date,
+  effort: Int = search.default_effort,
+) -> Proposal {
+  claim if succeeds { rules.is_sound(studio, result.course, today) }
+  claim if succeeds { result.course.used == (old course).used }
+
+  for date in missed { course.miss(date) }
+  plan(studio, course, today, effort)
 }

@@ -34,6 +34,7 @@ type Search { outlooks: List<Outlook>, best: Draft, best_score: Int = 0, work: I
 pub fn best_order(board: Board, effort: Int) -> Found {
   outlooks = List.filled_by(board.series.size, series => Outlook.new(board, series))
   var search = Search { outlooks, best: Draft.new(board) }
+  search.keep_what_stands(board)
   root = search.assess(board, Draft.new(board), 0, board.series.map(series => series.left))
   var ceiling = root.ceiling, width = first_width
   while search.best_score < ceiling {
@@ -46,6 +47,17 @@ pub fn best_order(board: Board, effort: Int) -> Found {
   Found { draft: search.best, score: search.best_score, ceiling }
 }
 
+// Starts from the old visits that still keep the rules, so that however little effort there is, a
+// sound plan is only ever changed for a better one.
+fn Search.keep_what_stands(edit self, board: Board) {
+  var old_visits = List<(Int, Size)>()
+  for index, series in board.series { old_visits.extend(series.booked.map(day => (day, index))) }
+  for (day, series) in old_visits.sorted() {
+    @best = @best.followed_by(board, series, day) else continue
+    @best_score += board.session_worth + 1
+  }
+}
+
 // Returns the highest ceiling among the drafts that it had no room for.
 fn Search.pass(edit self, board: Board, root: Candidate, width: Int) -> Int {
   to_beat = @best_score
@@ -53,9 +65,8 @@ fn Search.pass(edit self, board: Board, root: Candidate, width: Int) -> Int {
   while not layer.is_empty() {
     var next = List<Candidate>()
     for parent in layer {
-      for series, left in parent.left {
-        if left == 0 { continue }
-        child = @extend(board, parent, series) else continue
+      for (series, pinned_to) in next_visits(board, parent) {
+        child = @extend(board, parent, series, pinned_to) else continue
         @consider(child)
         if child.ceiling > max(child.score, to_beat) { next.push(child) }
       }
@@ -75,12 +86,33 @@ fn Search.pass(edit self, board: Board, root: Candidate, width: Int) -> Int {
   set_aside
 }
 
-fn Search.extend(edit self, board: Board, parent: Candidate, series: Size) -> Candidate? {
+// Each series may go on with one of the old plan's days, or with whichever day suits.
+fn next_visits(board: Board, parent: Candidate) -> List<(Size, Int?)> {
+  var visits = List<(Size, Int?)>()
+  for series, left in parent.left {
+    if left == 0 { continue }
+    for day in board.series[series].booked {
+      if day >= parent.ready[series] { visits.push((series, day)) }
+    }
+
+    visits.push((series, none))
+  }
+
+  visits
+}
+
+fn Search.extend(
+  edit self,
+  board: Board,
+  parent: Candidate,
+  series: Size,
+  pinned_to: Int?,
+) -> Candidate? {
   @work += parent.draft.steps.size + (board.series.size + 8).pow(2)
-  draft = try parent.draft.followed_by(board, series)
+  draft = try parent.draft.followed_by(board, series, pinned_to)
   var left = parent.left
   left[series] -= 1
-  @assess(board, draft, parent.score + 1, left)
+  @assess(board, draft, parent.score + board.session_worth + Int(pinned_to is not none), left)
 }
 
 // Among equal scores, an early finish wins, since it leaves room to make up a missed visit.
