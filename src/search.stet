@@ -8,7 +8,7 @@ import ./draft { Draft }
 import ./outlook { Outlook }
 
 // An amount of work. It's counted and not timed, so the same input always gives the same plan.
-pub const default_effort = 100_000_000
+pub const default_effort = 500_000_000
 
 const first_width = 32
 const widening = 4
