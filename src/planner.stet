@@ -2,6 +2,7 @@
 
 import time { Date }
 import ./board { Board }
+import ./changes { Change }
 import ./course { Course, Visit }
 import ./rules
 import ./search
@@ -10,6 +11,8 @@ import ./studio { Studio }
 pub data Proposal {
   // The course with its new plan.
   course: Course,
+  // How that differs from the plan that it had.
+  changes: List<Change>,
 }
 
 // Plans as many of the unused sessions as will fit, from today on. If the course has a plan
@@ -39,7 +42,7 @@ pub fn plan(
     panic("the search proposed a plan that breaks a rule")
   }
 
-  Proposal { course: proposed }
+  Proposal { course: proposed, changes: changes.between(course.planned, planned) }
 }
 
 // Plans again after the visits on these dates were missed or called off.

@@ -45,8 +45,10 @@ fn under_way(course: Course, today: Date) -> Course {
 test "a missed session goes to the end, if the others can then stay" {
   today = date("2027-01-25")
   course = under_way(course_of([("laser", 4)]), today)
-  expect repair(seoul_studio(), course, [today], today).course.planned
+  repaired = repair(seoul_studio(), course, [today], today)
+  expect repaired.course.planned
     == [visit("laser", "2027-02-15"), visit("laser", "2027-03-08"), visit("laser", "2027-03-29")]
+  expect repaired.changes == [:moved(today, visit("laser", "2027-03-29"))]
 }
 
 test "the later sessions move too, if waiting for the next would break the maximum gap" {
