@@ -38,7 +38,7 @@ pub fn Draft.followed_by(self, board: Board, series: Size, pinned_to: Int? = non
   }
 
   position = @steps.size
-  var next = Draft { steps: @steps + [Step { series, day, latest }], last_of: @last_of }
+  var next = Draft { steps: copy @steps + [Step { series, day, latest }], last_of: copy @last_of }
   if @last_of[series] is some(previous) { next.steps[previous].successor = position }
   next.last_of[series] = position
   if next.settle(board) { next } else { none }

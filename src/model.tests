@@ -137,23 +137,27 @@ pub fn World.score(self, planned: [Visit]) -> (Int, Int) {
 }
 
 pub fn World.best_score(self) -> (Int, Int) {
-  var visits = copy @course.used
-  @best_from(0, edit visits)
+  @all_plans().map(planned => @score(planned)).max() else panic("the empty plan is one")
 }
 
-fn World.best_from(self, first_day: Int, edit visits: List<Visit>) -> (Int, Int) {
-  var best = @score(visits[@course.used.size..])
-  for number in first_day..days_in_world {
-    for kind in kinds {
-      visit = Visit { date: day(number), kind }
-      if not @may_follow(visits, visit) { continue }
-      visits.push(visit)
-      best = max(best, @best_from(number + 1, edit visits))
-      _ = visits.pop()
+// The most sessions of one kind that any plan places.
+pub fn World.most_of(self, kind: Str) -> Int {
+  counts = @all_plans().map(planned => planned.count(visit => visit.kind == kind))
+  counts.max() else panic("the empty plan is one")
+}
+
+fn World.all_plans(self) -> List<List<Visit>> {
+  var plans: List<List<Visit>> = [[]]
+  for number in 0..days_in_world {
+    for at in 0..plans.size {
+      for kind in kinds {
+        visit = Visit { date: day(number), kind }
+        if @may_follow(@course.used + plans[at], visit) { plans.push(plans[at] + [visit]) }
+      }
     }
   }
 
-  best
+  plans
 }
 
 // A few visits in order, which may or may not keep the rules.

@@ -6,13 +6,18 @@ import ./changes { Change }
 import ./course { Course, Visit }
 import ./rules
 import ./search
-import ./studio { Studio }
+import ./shortfall { Shortfall }
+import ./studio { Kind, Studio }
 
 pub data Proposal {
   // The course with its new plan.
   course: Course,
   // How that differs from the plan that it had.
   changes: List<Change>,
+  // The kinds that have sessions with no date.
+  unplaced: Map<Kind, Shortfall>,
+  // Whether it's certain that no plan places more sessions, or as many with fewer moves.
+  is_best: Bool,
 }
 
 // Plans as many of the unused sessions as will fit, from today on. If the course has a plan
@@ -24,6 +29,7 @@ pub fn plan(
   effort: Int = search.default_effort,
 ) -> Proposal {
   claim if succeeds { rules.is_sound(studio, result.course, today) }
+  claim if succeeds { shortfall.adds_up(result.course, result.unplaced) }
   claim if succeeds {
     identical(result.course, Course { ..course, planned: result.course.planned })
   }
@@ -42,7 +48,13 @@ pub fn plan(
     panic("the search proposed a plan that breaks a rule")
   }
 
-  Proposal { course: proposed, changes: changes.between(course.planned, planned) }
+  is_fullest = planned.size == found.ceiling / board.session_worth
+  Proposal {
+    course: proposed,
+    changes: changes.between(course.planned, planned),
+    unplaced: shortfall.find_all(board, proposed, is_fullest),
+    is_best: found.score == found.ceiling,
+  }
 }
 
 // Plans again after the visits on these dates were missed or called off.
@@ -54,7 +66,15 @@ pub fn repair(
   effort: Int = search.default_effort,
 ) -> Proposal {
   claim if succeeds { rules.is_sound(studio, result.course, today) }
-  claim if succeeds { result.course.used == (old course).used }
+  claim if succeeds { shortfall.adds_up(result.course, result.unplaced) }
+  claim if succeeds { missed.all(date => result.course.missed.has(date)) }
+  claim if succeeds {
+    identical(result.course, Course {
+      ..old course,
+      planned: result.course.planned,
+      missed: result.course.missed,
+    })
+  }
 
   for date in missed { course.miss(date) }
   plan(studio, course, today, effort)

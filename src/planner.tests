@@ -1,5 +1,6 @@
 import ./course { CourseError }
 import ./model
+import ./studio { Gap }
 import ./samples { bride, course_of, date, seoul_studio, span, visit }
 
 fn first_plan(course: Course) -> Proposal { plan(seoul_studio(), course, course.bought_on) }
@@ -89,4 +90,74 @@ test "a repair places as many sessions and keeps as many visits as the model can
   world.course.missed = missed
   expect world.allows(planned)
   expect world.score(planned) == world.best_score()
+}
+
+test "a missed visit can push the last session past the big day" {
+  today = date("2027-01-25")
+  course = under_way(Course { ..course_of([("laser", 3)]), big_day: date("2027-02-21") }, today)
+  repaired = repair(seoul_studio(), course, [today], today)
+  expect repaired.course.planned == [visit("laser", "2027-02-15")]
+  expect repaired.changes == [:dropped(visit("laser", "2027-01-25"))]
+  expect repaired.unplaced == Map.of_pairs([("laser", Shortfall { count: 1, reason: :no_time })])
+}
+
+test "sessions whose maximum gap has run out wait for a restart" {
+  today = date("2027-03-02")
+  var course = Course { ..course_of([("laser", 3)]), used: [visit("laser", "2027-01-04")] }
+  expect plan(seoul_studio(), course, today).unplaced.get("laser")
+    == Shortfall { count: 2, reason: :overdue(course.used[0]) }
+
+  course.restarted_on = today
+  expect plan(seoul_studio(), course, today).unplaced.is_empty()
+}
+
+test "a lapsed maximum from another kind is final only when none of that kind is left" {
+  var studio = seoul_studio()
+  studio.gaps.push(Gap { from: "peel", to: "facial", min_days: 2, max_days: 5 })
+  peels = each(1, 2)
+  course = Course {
+    ..course_of([("peel", peels), ("facial", 1)]),
+    used: [visit("peel", "2027-01-04")],
+  }
+
+  reason = plan(studio, course, date("2027-01-11")).unplaced.get("facial")?.reason
+  expect reason == if peels == 1 { :overdue(course.used[0]) } else { none }
+}
+
+test "a session that would fit alone is crowded out" {
+  course = Course { ..course_of([("laser", 1), ("peel", 1)]), big_day: date("2027-01-16") }
+  proposal = first_plan(course)
+  expect proposal.is_best
+  expect proposal.unplaced.values() == [Shortfall { count: 1, reason: :crowded }]
+}
+
+test "a search that's cut short doesn't say that the rest can't fit" {
+  course = course_of([("laser", 8), ("peel", 8), ("booster", 6), ("facial", 10)])
+  proposal = plan(seoul_studio(), course, course.bought_on, effort: 0)
+  expect not proposal.is_best
+  expect proposal.unplaced.any((_, shortfall) => shortfall.reason == :not_found)
+  expect not proposal.unplaced.any((_, shortfall) => shortfall.reason == :crowded)
+}
+
+test "far more sessions than days are counted, and not tried one by one" {
+  proposal = first_plan(course_of([("facial", 1_000_000_000_000)]))
+  expect proposal.course.planned.size == 13
+  expect proposal.unplaced.get("facial") == Shortfall { count: 999_999_999_987, reason: :no_time }
+}
+
+test "whatever the effort, the model agrees with what's said to be certain" (seed: u32) {
+  var world = model.random_world(seed)
+  world.course.planned = world.random_visits(seed)
+  proposal = plan(world.studio, world.course, world.today, effort: each(0, search.default_effort))
+  planned = proposal.course.planned
+  if proposal.is_best { expect world.score(planned) == world.best_score() }
+
+  for kind, unplaced in proposal.unplaced {
+    match unplaced.reason {
+      :overdue(_) => expect world.most_of(kind) == 0
+      :no_time => expect world.most_of(kind) <= planned.count(each => each.kind == kind)
+      :crowded => expect planned.size == world.best_score().0
+      :not_found => expect not proposal.is_best
+    }
+  }
 }

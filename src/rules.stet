@@ -5,7 +5,7 @@ must only panic explicitly
 
 import time { Date, days_between }
 import ./calendar { weekday_of }
-import ./course { Course, Visit }
+import ./course { Course, Visit, count_of }
 import ./studio { Gap, Studio }
 
 // Whether every planned visit keeps every rule. Visits that were used are facts: they bind the
@@ -37,7 +37,16 @@ pub fn is_sound(studio: Studio, course: Course, today: Date) -> Bool {
     }
   }
 
+  // No session is planned that she hasn't paid for.
+  claim if result {
+    every visit in course.planned {
+      count_of(course.used, visit.kind) + count_of(course.planned, visit.kind)
+        <= (course.sessions.get(visit.kind) else 0)
+    }
+  }
+
   course.planned.all(visit => can_book(studio, course, visit, today))
+    and course.planned.all(visit => is_paid_for(course, visit.kind))
     and keeps_minimum_gaps(studio, course)
     and keeps_maximum_gaps(studio, course)
 }
@@ -69,6 +78,10 @@ pub fn can_book(studio: Studio, course: Course, visit: Visit, today: Date) -> Bo
     and not course.trips.any(trip => trip.has(visit.date))
     and not course.missed.has(visit.date)
     and not course.protected.any(span => span.is_touched(visit.date, recovery))
+}
+
+fn is_paid_for(course: Course, kind: Str) -> Bool {
+  count_of(course.used, kind) + count_of(course.planned, kind) <= course.bought(kind)
 }
 
 // This also requires the planned visits to be in order, and after the used ones.

@@ -94,3 +94,10 @@ test "the rules accept just what the model does" {
 
   expect accepted > 50
 }
+
+test "a session that wasn't bought can't be planned" {
+  course = Course { ..package(), used: [visit("peel", "2027-01-04")] }
+  expect allows(course, [visit("peel", "2027-02-01")])
+  expect not allows(course, [visit("peel", "2027-02-01"), visit("peel", "2027-04-01")])
+  expect not allows(course, [visit("booster", "2027-02-01")])
+}

@@ -1,0 +1,74 @@
+// Says which sessions don't fit, and why.
+
+import ./board { Board }
+import ./course { Course, Visit, count_of }
+import ./outlook { Outlook }
+import ./studio { Kind }
+
+pub data Shortfall { count: Size, reason: Reason }
+
+pub type Reason =
+  // The maximum gap from this used visit runs out before the first free day. A restart lifts it.
+  | overdue(Visit)
+  // No more would fit, even if it were the only kind left.
+  | no_time
+  // It could only take the place of another session.
+  | crowded
+  // The search found no place for it, but ran out of effort before it could rule one out.
+  | not_found
+
+// `is_fullest` says whether the course's plan is known to place as many sessions as any could.
+pub fn find_all(board: Board, course: Course, is_fullest: Bool) -> Map<Kind, Shortfall> {
+  claim adds_up(course, result)
+
+  var shortfalls = Map<Kind, Shortfall>()
+  for kind, _ in course.sessions {
+    tally = course.tally(kind) catch _ {
+      panic("a sound plan has no more sessions than were bought")
+    }
+
+    if tally.unplaced > 0 {
+      shortfalls[kind] = Shortfall {
+        count: tally.unplaced,
+        reason: reason_for(board, course, kind, is_fullest),
+      }
+    }
+  }
+
+  shortfalls
+}
+
+// For each kind, the sessions used, planned and unplaced add up to the number bought.
+pub spec fn adds_up(course: Course, unplaced: Map<Kind, Shortfall>) -> Bool {
+  (every kind, _ in unplaced { course.sessions.has(kind) })
+    and every kind, bought in course.sessions {
+      course.used.count(visit => visit.kind == kind)
+          + course.planned.count(visit => visit.kind == kind)
+          + (unplaced.get(kind)?.count else 0)
+        == bought
+    }
+}
+
+fn reason_for(board: Board, course: Course, kind: Str, is_fullest: Bool) -> Reason {
+  index = board.series.find_where(series => series.kind == kind) else panic("it was bought")
+  series = board.series[index]
+  first = series.free_from(0) else return :no_time
+  for other, earlier in board.series {
+    // Another visit of the earlier kind would start the wait afresh.
+    is_final = other == index or earlier.left == 0
+    if is_final and series.after[other].due is some(due) and due < first {
+      date = course.waiting_since(earlier.kind, kind) else panic("a used visit set the due day")
+      return :overdue(Visit { date, kind: earlier.kind })
+    }
+  }
+
+  last = min(series.after[index].due else board.days, board.days - 1)
+  room = Outlook.new(board, index).best(series.left, first, last) / board.session_worth
+  if count_of(course.planned, kind) == room {
+    :no_time
+  } else if is_fullest {
+    :crowded
+  } else {
+    :not_found
+  }
+}
