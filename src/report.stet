@@ -1,0 +1,87 @@
+// A proposal as text for the front desk.
+
+import unicode
+import ./calendar { weekday_of }
+import ./changes { Change }
+import ./course { Course, Visit, count_of }
+import ./planner { Proposal }
+import ./shortfall { Reason, Shortfall }
+
+pub fn text(proposal: Proposal) -> Text {
+  sections = [schedule(proposal), totals(proposal.course), notices(proposal)]
+  sections.filter(section => not section.is_empty()).join("\n")
+}
+
+fn schedule(proposal: Proposal) -> Text {
+  course = proposal.course
+  visits = course.used.sorted_by(visit => visit.date) + course.planned
+  var rows = List<List<Text>>()
+  for at, visit in visits {
+    rows.push([
+      "{visit.date} {weekday_of(visit.date).name[..3]}",
+      visit.kind,
+      "{count_of(visits[..=at], visit.kind)} of {course.bought(visit.kind)}",
+      if at < course.used.size { "used" } else { status(visit, proposal.changes) },
+    ])
+  }
+
+  unicode.format_table(rows, [])
+}
+
+fn status(visit: Visit, changes: [Change]) -> Text {
+  for change in changes {
+    match change {
+      :added(added) => if added == visit { return "new" }
+      :moved(from, to) => if to == visit { return "moved from {from}" }
+      :dropped(_) => {}
+    }
+  }
+
+  "planned"
+}
+
+fn totals(course: Course) -> Text {
+  var rows: List<List<Text>> = [["", "bought", "used", "planned", "unplaced"]]
+  for kind, _ in course.sessions {
+    tally = course.tally(kind) catch _ { panic("a proposal's sessions add up") }
+    rows.push([kind, "{tally.bought}", "{tally.used}", "{tally.planned}", "{tally.unplaced}"])
+  }
+
+  unicode.format_table(rows, [:left, :right, :right, :right, :right])
+}
+
+fn notices(proposal: Proposal) -> Text {
+  var lines = List<Text>()
+  for change in proposal.changes {
+    if change is :dropped(visit) { lines.push("Dropped: the {visit.kind} on {visit.date}.") }
+  }
+
+  for kind, unplaced in proposal.unplaced {
+    sessions = last_sessions(unplaced.count, proposal.course.bought(kind))
+    lines.push("Unplaced: {kind} {sessions}. {explain(unplaced.reason, proposal.course)}")
+  }
+
+  if not proposal.is_best {
+    lines.push("This is the best plan that was found, but not every order of visits was tried.")
+  }
+
+  // A table of one column makes the kinds' names safe to print.
+  unicode.format_table(lines.map(line => List.filled(1, line)), [])
+}
+
+fn last_sessions(count: Size, bought: Size) -> Text {
+  if count == 1 { "{bought} of {bought}" } else { "{bought - count + 1} to {bought} of {bought}" }
+}
+
+fn explain(reason: Reason, course: Course) -> Text {
+  match reason {
+    :overdue(visit) => "The maximum gap after the {visit.kind} on {visit.date} can't be kept, so the course needs a restart."
+    :no_time => if course.big_day is none {
+      "Its gaps and the free days leave no room before the package expires."
+    } else {
+      "Its gaps and the free days leave no room before the big day or expiry."
+    }
+    :crowded => "It could only take the place of another session."
+    :not_found => "No place was found among the other treatments."
+  }
+}

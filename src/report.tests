@@ -1,0 +1,48 @@
+import ./samples { course_of, date, seoul_studio, visit }
+
+test "a repair shows what's used, kept, new, dropped and unplaced" {
+  course = Course {
+    ..course_of([("laser", 3), ("facial", 2)]),
+    big_day: date("2027-02-21"),
+    used: [visit("laser", "2027-01-04")],
+    planned: [
+      visit("laser", "2027-01-25"),
+      visit("facial", "2027-02-11"),
+      visit("laser", "2027-02-15"),
+    ],
+  }
+
+  proposal = planner.repair(seoul_studio(), course, [date("2027-01-25")], date("2027-01-26"))
+  expect text(proposal) == """
+    2027-01-04 mon  laser   1 of 3  used
+    2027-01-26 tue  facial  1 of 2  new
+    2027-02-11 thu  facial  2 of 2  planned
+    2027-02-15 mon  laser   2 of 3  planned
+
+            bought  used  planned  unplaced
+    laser        3     1        1         1
+    facial       2     0        2         0
+
+    Dropped: the laser on 2027-01-25.
+    Unplaced: laser 3 of 3. Its gaps and the free days leave no room before the big day or expiry.
+
+    """
+}
+
+test "a moved visit shows its old date" {
+  course = Course { ..course_of([("peel", 1)]), planned: [visit("peel", "2027-01-10")] }
+  expect text(planner.plan(seoul_studio(), course, date("2027-01-09")))
+    .starts_with("2027-01-09 sat  peel  1 of 1  moved from 2027-01-10\n")
+}
+
+test "several sessions that wait for a restart are named together" {
+  course = Course { ..course_of([("laser", 4)]), used: [visit("laser", "2027-01-04")] }
+  expect text(planner.plan(seoul_studio(), course, date("2027-03-02")))
+    .contains("Unplaced: laser 2 to 4 of 4. The maximum gap after the laser on 2027-01-04 can't")
+}
+
+test "a plan that may not be the best says so" {
+  proposal = planner.plan(seoul_studio(), course_of([("peel", 1)]), date("2027-01-04"))
+  expect not text(proposal).contains("not every order")
+  expect text(Proposal { ..proposal, is_best: false }).contains("not every order")
+}
