@@ -27,7 +27,7 @@ pub data Course {
   restarted_on: Date? = none,
 }
 
-pub Course is Json
+pub Course is Json { is_saved = true }
 
 pub type CourseError = no_visit(Date) | in_future(Date) | unsettled(Visit) | overdrawn(Kind)
 

@@ -1,0 +1,104 @@
+// These tests run the real main on a simulated machine.
+import server/scenarios {
+  CommandResult, check_all_or_nothing, check_concurrent, read_file, run_command, write_file,
+}
+import ./samples
+
+const lasers = `{"bought_on": "2027-01-04", "sessions": {"laser": 3}}`
+
+fn with_tool(scene: fn()) {
+  scenarios.run(main, autostart: false, files: [], () => {
+    write_file("studio", samples.studio_json)
+    write_file("course", lasers)
+    scene()
+  })
+}
+
+fn spacing(options: Str) -> CommandResult { run_command("studio course {options}") }
+
+fn refusal(message: Str) -> CommandResult {
+  CommandResult { exit_code: 2, stderr: "spacing: {message}\n" }
+}
+
+test "a course is planned, saved and repaired" with scenarios {
+  with_tool(() => {
+    expect spacing("--today 2027-01-04").exit_code == 0
+    repaired = spacing("--today 2027-01-26 --attended 2027-01-04 --missed 2027-01-25")
+    expect repaired == CommandResult {
+      stdout: """
+        2027-01-04 mon  laser  1 of 3  used
+        2027-02-15 mon  laser  2 of 3  planned
+        2027-03-08 mon  laser  3 of 3  moved from 2027-01-25
+
+               bought  used  planned  unplaced
+        laser       3     1        2         0
+
+        """,
+    }
+
+    expect spacing("--today 2027-01-27").stdout
+      == repaired.stdout.replace("moved from 2027-01-25", "planned")
+  })
+}
+
+test "unplaced sessions give exit code 1, and a restart brings them back" with scenarios {
+  with_tool(() => {
+    _ = spacing("--today 2027-01-04")
+    late =
+      spacing("--today 2027-03-02 --attended 2027-01-04 --missed 2027-01-25 --missed 2027-02-15")
+    expect late.exit_code == 1 and late.stdout.contains("Unplaced: laser 2 to 3 of 3.")
+
+    expect spacing("--today 2027-03-02 --restart").exit_code == 0
+    expect spacing("--today 2027-03-02").stdout.contains("2027-03-23 tue  laser  3 of 3  planned")
+  })
+}
+
+test "a dry run prints the same plan, and saves nothing" with scenarios {
+  with_tool(() => {
+    tried = spacing("--today 2027-01-04 --dry-run")
+    expect read_file("course") == lasers
+    expect spacing("--today 2027-01-04") == tried
+  })
+}
+
+test "a run that's refused leaves the course as it was" with scenarios {
+  with_tool(() => {
+    _ = spacing("--today 2027-01-04")
+    before = read_file("course")
+    expect spacing("--today 2027-01-26 --attended 2027-01-04")
+      == refusal("say whether the laser on 2027-01-25 was attended or missed")
+    expect spacing("--today 2027-01-04 --attended 2027-01-04 --missed 2027-01-04")
+      == refusal("no visit is planned on 2027-01-04")
+    expect spacing("--today 2027-01-04 --attended 2027-01-25")
+      == refusal("2027-01-25 is still to come, so nothing can have happened on it")
+    expect read_file("course") == before
+  })
+}
+
+test "a missing file, a misspelled field and an unknown kind are refused" with scenarios {
+  with_tool(() => {
+    expect run_command("studio nobody --today 2027-01-04")
+      == refusal(`"nobody": no such file or folder`)
+
+    write_file("course", lasers.replace(`"sessions"`, `"protect": ["2027-01-05"], "sessions"`))
+    expect spacing("--today 2027-01-04")
+      == refusal("course: line 1: protect isn't allowed here. Did you mean protected?")
+
+    write_file("course", lasers.replace("laser", "lazer"))
+    expect spacing("--today 2027-01-04") == refusal("the studio has no treatment called lazer")
+  })
+}
+
+test "two desks that change one course act as if they took turns" with scenarios {
+  with_tool(() => {
+    _ = spacing("--today 2027-01-04")
+    check_concurrent(
+      "studio course --today 2027-01-04 --attended 2027-01-04",
+      "studio course --today 2027-01-04 --missed 2027-01-25",
+    )
+  })
+}
+
+test "whatever fails, the file holds the old course or the new one" with scenarios {
+  with_tool(() => check_all_or_nothing("studio course --today 2027-01-04"))
+}
