@@ -10,7 +10,9 @@ import ./outlook { Outlook }
 // An amount of work. It's counted and not timed, so the same input always gives the same plan.
 pub const default_effort = 500_000_000
 
+// The first pass is this wide if the effort allows, since a narrower one finishes the course later.
 const first_width = 32
+const effort_for_each_draft = 1_000_000
 const widening = 4
 
 // No plan scores more than `ceiling`, so the draft is known to be the best if it scores that.
@@ -36,7 +38,7 @@ pub fn best_order(board: Board, effort: Int) -> Found {
   var search = Search { outlooks, best: Draft.new(board) }
   search.keep_what_stands(board)
   root = search.assess(board, Draft.new(board), 0, board.series.map(series => series.left))
-  var ceiling = root.ceiling, width = first_width
+  var ceiling = root.ceiling, width = (effort / effort_for_each_draft).clamp(1, first_width)
   while search.best_score < ceiling {
     set_aside = search.pass(board, root, width)
     ceiling = min(ceiling, max(set_aside, search.best_score))
