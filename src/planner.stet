@@ -16,6 +16,8 @@ pub data Proposal {
   changes: List<Change>,
   // The kinds that have sessions with no date.
   unplaced: Map<Kind, Shortfall>,
+  // Used visits whose recovery reaches a protected day, as when the day was protected afterward.
+  clashes: List<Visit>,
   // Whether it's certain that no plan places more sessions, or as many with fewer moves.
   is_best: Bool,
 }
@@ -53,6 +55,9 @@ pub fn plan(
     course: proposed,
     changes: changes.between(course.planned, planned),
     unplaced: shortfall.find_all(board, proposed, is_fullest),
+    clashes: course.used.filter(
+      visit => rules.spoils_a_protected_day(studio, course, visit, today)
+    ),
     is_best: found.score == found.ceiling,
   }
 }

@@ -61,6 +61,10 @@ fn notices(proposal: Proposal) -> Text {
     lines.push("Unplaced: {kind} {sessions}. {explain(unplaced.reason, proposal.course)}")
   }
 
+  for visit in proposal.clashes {
+    lines.push("Warning: recovery from the {visit.kind} on {visit.date} reaches a protected day.")
+  }
+
   if not proposal.is_best {
     lines.push("This is the best plan that was found, but not every order of visits was tried.")
   }

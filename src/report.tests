@@ -1,4 +1,4 @@
-import ./samples { course_of, date, seoul_studio, visit }
+import ./samples { course_of, date, seoul_studio, span, visit }
 
 test "a repair shows what's used, kept, new, dropped and unplaced" {
   course = Course {
@@ -45,4 +45,19 @@ test "a plan that may not be the best says so" {
   proposal = planner.plan(seoul_studio(), course_of([("peel", 1)]), date("2027-01-04"))
   expect not text(proposal).contains("not every order")
   expect text(Proposal { ..proposal, is_best: false }).contains("not every order")
+}
+
+test "a day that's protected too late to avoid gets a warning, until it has passed" {
+  treated = Course { ..course_of([("laser", 1)]), used: [visit("laser", "2027-01-04")] }
+  (day, today, is_warned) = each(
+    ("2027-01-09", "2027-01-05", true),
+    ("2027-01-09", "2027-01-09", true),
+    ("2027-01-10", "2027-01-05", false),
+    ("2027-01-06", "2027-01-07", false),
+  )
+
+  course =
+    each(Course { ..treated, protected: [span(day)] }, Course { ..treated, big_day: date(day) })
+  warning = "Warning: recovery from the laser on 2027-01-04 reaches a protected day."
+  expect text(planner.plan(seoul_studio(), course, date(today))).contains(warning) == is_warned
 }

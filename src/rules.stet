@@ -4,7 +4,7 @@
 must only panic explicitly
 
 import time { Date, days_between }
-import ./calendar { weekday_of }
+import ./calendar { Days, weekday_of }
 import ./course { Course, Visit, count_of }
 import ./studio { Gap, Studio }
 
@@ -78,6 +78,15 @@ pub fn can_book(studio: Studio, course: Course, visit: Visit, today: Date) -> Bo
     and not course.trips.any(trip => trip.has(visit.date))
     and not course.missed.has(visit.date)
     and not course.protected.any(span => span.is_touched(visit.date, recovery))
+}
+
+// Whether she's still recovering from this past visit on a protected day, today or later. No plan
+// can mend that for a used visit, but she needs to be told.
+pub fn spoils_a_protected_day(studio: Studio, course: Course, visit: Visit, today: Date) -> Bool {
+  days_to_go =
+    Days.of(studio.recovery(visit.kind) - days_between(visit.date, today)) else return false
+  course.protected.any(span => span.is_touched(today, days_to_go))
+    or (course.big_day is some(big_day) and 0 <= days_between(today, big_day) <= days_to_go)
 }
 
 fn is_paid_for(course: Course, kind: Str) -> Bool {
