@@ -13,7 +13,11 @@ pub type Weekday = monday | tuesday | wednesday | thursday | friday | saturday |
 
 pub Weekday is Json
 
-pub fn weekday_of(date: Date) -> Weekday { Weekday.all[date.weekday() - 1] }
+pub fn weekday_of(date: Date) -> Weekday {
+  claim Int(result) + 1 == date.weekday()  // That counts from 1 for Monday.
+
+  Weekday.all[date.weekday() - 1]
+}
 
 // A run of days that includes both ends. It's written as 2027-02-06..2027-02-09, or as one date.
 pub data Span { first: Date, last: Date } where first <= last
