@@ -13,3 +13,16 @@
 5. My sessions used, planned and unplaced always add up to the number that I bought.
 6. A repair moves few of my visits, and never changes the ones that I've had.
 7. I'm told which sessions don't fit, and never told that they can't when they could.
+
+## Other rules
+- There's one session a day. Treatments that are given together should be sold as a kind of their own.
+- A listed minimum may be shorter than the recovery, as for a soothing facial after a laser.
+- Recovery may run past the package's expiry, and into a trip that isn't also protected.
+- Visits may be planned for today, but not before the day of purchase.
+- Among equally good plans, the search favors an early finish, which leaves room to make up a missed visit. It doesn't promise the earliest.
+- The day of a missed visit is never offered again, for any kind.
+- A past visit that's neither attended nor missed stops the planning. Guessing that it was missed could put the next one too soon after it.
+- Used visits are facts. They may break the rules among themselves, and still bind every planned visit. Treatments from another package aren't known.
+- Once the big day has passed, nothing more is planned until it's removed from the course.
+- Planning again with nothing new moves nothing, unless that finds room for another session.
+- A restart lifts every maximum gap that runs from a visit before that day, and no minimum.

@@ -1,3 +1,101 @@
 # Spacing a Treatment Course
 
-Lays out a prepaid course of skin treatments. SPEC.md says what it's for, and NOTES.md has its rules.
+Lays out a prepaid course of skin treatments with the right gaps between kinds, before the package expires or a big day arrives. After a missed visit it repairs the plan with few moves, and says which sessions no longer fit and why. It's a library, with a small command. NOTES.md has its rules, and the open questions about them.
+
+## The command
+`stet build` writes it to tmp/main. It saves the plan in the course's file, so start from a copy.
+
+    cp examples/bride.json tmp/bride.json
+    tmp/main examples/studio.json tmp/bride.json --today 2027-01-04
+    tmp/main examples/studio.json tmp/bride.json --today 2027-01-08 --attended 2027-01-04 --missed 2027-01-07
+
+The last line prints:
+
+    2027-01-04 mon  laser    1 of 4  used
+    2027-01-08 fri  facial   1 of 5  moved from 2027-01-07
+    2027-01-11 mon  booster  1 of 3  planned
+    2027-01-18 mon  peel     1 of 2  planned
+    2027-01-23 sat  facial   2 of 5  planned
+    2027-02-01 mon  laser    2 of 4  planned
+    2027-02-10 wed  facial   3 of 5  planned
+    2027-02-11 thu  booster  2 of 3  planned
+    2027-02-15 mon  peel     2 of 2  planned
+    2027-02-25 thu  facial   4 of 5  planned
+    2027-03-02 tue  laser    3 of 4  planned
+    2027-03-09 tue  booster  3 of 3  planned
+    2027-03-15 mon  facial   5 of 5  planned
+    2027-03-23 tue  laser    4 of 4  planned
+
+             bought  used  planned  unplaced
+    laser         4     1        3         0
+    peel          2     0        2         0
+    booster       3     0        3         0
+    facial        5     0        5         0
+
+`--attended` and `--missed` can be repeated, and `--missed` also calls off a visit that's still to come. If a maximum gap has run out, `--restart` lets the course go on. `--dry-run` saves nothing. Without `--today`, it's the machine's local date. After editing either file, run it again to repair the plan.
+
+It exits with 0 if every session has a date, with 1 if some don't (the plan is still saved), with 2 for wrong input or a file that can't be read or saved, and with 3 if the plan couldn't be printed.
+
+## The files
+Both are JSON, and examples/ has one of each. Where a list has days, each is a date or a run such as `"2027-02-06..2027-02-09"`, which includes both ends.
+
+| Studio | |
+|-|-|
+| `recovery_days` | Each kind of treatment, with its days of recovery after the day of the visit |
+| `gaps` | `from` one kind `to` another, `min_days` and perhaps `max_days`. Monday to Monday is 7. Where a direction isn't listed, she has to have recovered, and the opposite direction's minimum applies too |
+| `closed_weekdays`, `closed` | Names such as `"sunday"`, and days |
+| `validity_days` | How long a package lasts, counting the day that it's bought |
+
+| Course | |
+|-|-|
+| `bought_on`, `sessions` | The date, and how many of each kind |
+| `trips` | Days when she can't visit |
+| `protected` | Days when she mustn't be treated or recovering |
+| `big_day` | A protected date before which the course has to finish |
+| `used`, `planned`, `missed`, `restarted_on` | Kept by the command. For a visit on a day that wasn't planned, move it from `planned` to `used` with its real date |
+
+## The library
+Start at src/planner.stet. The library reads no files and no clock. In a file beside it:
+
+```stet
+import time { Date }
+import ./course { Course }
+import ./planner
+import ./report
+import ./studio { Gap, Studio }
+
+fn main() {
+  today = Date { year: 2027, month: 1, day: 4 }
+  studio = Studio {
+    recovery_days: Map.of_pairs([("laser", 5)]),
+    gaps: [Gap { from: "laser", to: "laser", min_days: 21, max_days: 45 }],
+    validity_days: 90,
+  }
+
+  bought = Course { bought_on: today, sessions: Map.of_pairs([("laser", 4)]) }
+  var course = planner.plan(studio, bought, today).course
+  course.attend(today, today)
+  repaired = planner.repair(studio, course, [course.planned[0].date], today)
+  Console.print(report.text(repaired))  // Or read its course, changes and unplaced.
+}
+```
+
+The search places as many sessions as it can, and then moves as few as it can. A usual package takes a few milliseconds, and one that's too tight to fit takes up to a few seconds. The work is limited (`effort`), so a tight package may get a plan that's a session short or has a needless move. `is_best` says when that has been ruled out, and the report says when it hasn't.
+
+## What's proved, checked and tested
+**Proved**
+- In every plan that's returned, the sessions used, planned and unplaced add up to the number bought, for each kind. That the search doesn't plan too many is one of the checks below.
+- Planning changes nothing in a course but its planned visits, and a repair only its missed days as well.
+- Attending turns one planned session into a used one of the same kind.
+
+**Checked on every call.** It's proved that no plan is returned without passing src/rules.stet, where one that failed would stop the program. It's also proved that in a plan that passes:
+- no more sessions are planned than she has left;
+- each planned visit keeps every minimum gap that the studio lists, from every used visit and every earlier planned one;
+- no planned visit or its recovery touches a protected day or reaches the big day;
+- no planned visit is in the past, on a closing day, on a trip or outside the package's validity.
+
+The same check covers maximum gaps, gaps that aren't listed and missed days, but that it gets those right is only tested.
+
+**Only tested**
+- That the most sessions are placed with the fewest moves, and that `is_best` and the reasons for unplaced sessions are true. Small random courses are compared with a model that tries every day (src/model.tests).
+- The list of changes, the report and the command, including two runs at once and a crash during a save. test/busy_year.py runs the built program through 60 sessions and 8 missed visits.
