@@ -95,6 +95,16 @@ pub fn Course.attend(edit self, date: Date, today: Date) fails CourseError {
       == count_of(old @used, kind) + count_of(old @planned, kind)
   }
 
+  // The visit that leaves the plan is the one that she came to, and the others stay as they were.
+  claim if succeeds {
+    any at, visit in old @planned {
+      visit.date == date and @used == old @used + [visit] and @planned == (old @planned).without(at)
+    }
+  }
+
+  // She never loses an appointment on another day.
+  claim every visit in old @planned { visit.date == date or @planned.has(visit) }
+
   at = @planned.find_where(visit => visit.date == date) else fail :no_visit(date)
   if date > today { fail :in_future(date) }
   @used.push(@planned.remove(at))

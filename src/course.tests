@@ -18,6 +18,13 @@ test "attending a visit turns a planned session into a used one" {
   expect course.tally("facial") == Tally { bought: 1, used: 0, planned: 0, unplaced: 1 }
 }
 
+test "attending a later visit leaves the earlier one of its kind in the plan" {
+  var course = booked_course()
+  course.attend(date("2027-01-25"), date("2027-01-25"))
+  expect course.used == [visit("laser", "2027-01-25")]
+  expect course.planned == [visit("laser", "2027-01-04")]
+}
+
 test "a visit can't be attended early, or twice" {
   var course = booked_course()
   today = date("2027-01-04")
