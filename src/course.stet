@@ -117,6 +117,11 @@ pub fn Course.miss(edit self, date: Date) fails CourseError {
   claim @missed.has(date) or fails
   claim identical(self, Course { ..old self, missed: @missed })
 
+  // No day that she missed earlier is forgotten, and no other day is taken from her.
+  claim every day: Date {
+    @missed.has(day) == ((old @missed).has(day) or (succeeds and day == date))
+  }
+
   if not @planned.any(visit => visit.date == date) { fail :no_visit(date) }
   @missed.push_unique(date)
 }

@@ -41,6 +41,16 @@ test "a course is planned, saved and repaired" with scenarios {
   })
 }
 
+test "the days that she called off are remembered from one run to the next" with scenarios {
+  with_tool(() => {
+    write_file("course", lasers.replace(`"laser": 3`, `"laser": 1`))
+    _ = spacing("--today 2027-01-04")
+    _ = spacing("--today 2027-01-04 --missed 2027-01-04")
+    expect spacing("--today 2027-01-04 --missed 2027-01-05").stdout
+      .starts_with("2027-01-06 wed  laser  1 of 1  moved from 2027-01-05\n")
+  })
+}
+
 test "unplaced sessions give exit code 1, and a restart brings them back" with scenarios {
   with_tool(() => {
     _ = spacing("--today 2027-01-04")

@@ -81,6 +81,19 @@ pub fn repair(
     })
   }
 
+  // The missed days are the earlier ones and these, and none of them is offered again.
+  claim if succeeds {
+    every day: Date {
+      result.course.missed.has(day) == ((old course).missed.has(day) or missed.has(day))
+    }
+  }
+
+  claim if succeeds {
+    every visit in result.course.planned {
+      not (old course).missed.has(visit.date) and not missed.has(visit.date)
+    }
+  }
+
   for date in missed { course.miss(date) }
   plan(studio, course, today, effort)
 }

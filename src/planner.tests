@@ -59,6 +59,15 @@ test "the later sessions move too, if waiting for the next would break the maxim
     == [visit("booster", "2027-01-26"), visit("booster", "2027-02-16")]
 }
 
+test "a day that was missed earlier isn't offered by a later repair" {
+  today = date("2027-01-04")
+  var course = first_plan(course_of([("laser", 1)])).course
+  for expected in ["2027-01-05", "2027-01-06", "2027-01-07"] {
+    course = repair(seoul_studio(), course, [course.planned[0].date], today).course
+    expect course.planned == [visit("laser", expected)]
+  }
+}
+
 test "only a planned visit can be missed" {
   course = first_plan(bride()).course
   expect repair(

@@ -37,6 +37,11 @@ pub fn is_sound(studio: Studio, course: Course, today: Date) -> Bool {
     }
   }
 
+  // A day that she missed isn't offered again, for any kind.
+  claim if result {
+    every visit in course.planned { not course.missed.has(visit.date) }
+  }
+
   // No session is planned that she hasn't paid for.
   claim if result {
     every visit in course.planned {

@@ -15,6 +15,7 @@ gaps.update({(kind, kind): (14 + 2 * number, 60) for number, kind in enumerate(k
 start, big_day, protected = date(2027, 1, 4), date(2027, 12, 18), date(2027, 9, 15)
 trip = (date(2027, 6, 1), date(2027, 6, 20))
 bought = 10
+attended, missed = [], []  # What really happened, which the saved course has to match.
 
 with open("studio.json", "w") as file:
     listed = [{"from": a, "to": b, "min_days": low, "max_days": high} for (a, b), (low, high) in gaps.items()]
@@ -46,7 +47,8 @@ def run_and_check(today, *options):
     used, planned = visits(course, "used"), visits(course, "planned")
     everything = used + planned
     assert result.returncode == (0 if len(everything) == bought * len(kinds) else 1), result.stderr
-    assert all(day >= today and str(day) not in course["missed"] for day, _ in planned)
+    assert used == attended and course["missed"] == [str(day) for day in missed]
+    assert all(day >= today and day not in missed for day, _ in planned)
 
     for at, (day, kind) in enumerate(everything):
         healed = day + timedelta(recovery[kind])
@@ -66,15 +68,17 @@ def run_and_check(today, *options):
 used, planned = run_and_check(start)
 assert len(planned) == bought * len(kinds)
 
-misses = 0
 while planned:
     today, before = planned[0][0], planned
-    is_missed = len(used) % 8 == 3 and misses <= len(used) // 8
-    misses += is_missed
+    is_missed = len(used) % 8 == 3 and len(missed) <= len(used) // 8
+    if is_missed:
+        missed.append(today)
+    else:
+        attended.append(planned[0])
     used, planned = run_and_check(today, "--missed" if is_missed else "--attended", today)
     moves = len(set(before) - set(used + planned))
     assert moves <= (3 if is_missed else 0), (today, moves)
-assert len(used) == bought * len(kinds) and misses == 8
+assert len(used) == bought * len(kinds) and len(missed) == 8
 
 # Without --today it goes by the clock, for which a package from long ago has expired.
 with open("course.json", "w") as file:
