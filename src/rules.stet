@@ -6,13 +6,31 @@ must only panic explicitly
 import time { Date, days_between }
 import ./calendar { Days, weekday_of }
 import ./course { Course, Visit, count_of }
+import ./promises { are_all_spaced, is_spaced }
 import ./studio { Gap, Studio }
 
 // Whether every planned visit keeps every rule. Visits that were used are facts: they bind the
 // planned ones, but aren't judged themselves.
 pub fn is_sound(studio: Studio, course: Course, today: Date) -> Bool {
-  // No two treatments are closer than a minimum that the studio lists, whatever lies between them.
-  claim if result { are_all_spaced(studio.gaps, course.used, course.planned) }
+  // No two treatments are closer than their minimum gap, whatever lies between them.
+  claim if result { are_all_spaced(studio, course.used, course.planned) }
+
+  // She's never treated twice in a day, or before she has recovered unless the studio allows that.
+  claim if result {
+    every at, visit in course.planned {
+      every other in course.used + course.planned.without(at) {
+        if 0
+            <= days_between(other.date, visit.date)
+            <= (studio.recovery_days.get(other.kind) else 0) {
+          other.date != visit.date and studio.gaps.any(gap => {
+            gap.from == other.kind
+              and gap.to == visit.kind
+              and gap.min_days <= days_between(other.date, visit.date)
+          })
+        }
+      }
+    }
+  }
 
   // No day of a treatment or its recovery is a protected day, and all come before the big day.
   claim if result {
@@ -56,20 +74,6 @@ pub fn is_sound(studio: Studio, course: Course, today: Date) -> Bool {
     and keeps_maximum_gaps(studio, course)
 }
 
-spec fn are_all_spaced(gaps: [Gap], used: [Visit], planned: [Visit]) -> Bool {
-  every at, later in planned {
-    (every earlier in used { is_spaced(gaps, earlier, later) })
-      and every earlier in planned[..at] { is_spaced(gaps, earlier, later) }
-  }
-}
-
-spec fn is_spaced(gaps: [Gap], earlier: Visit, later: Visit) -> Bool {
-  days = days_between(earlier.date, later.date)
-  days >= 1 and every gap in gaps {
-    if gap.from == earlier.kind and gap.to == later.kind { days >= gap.min_days }
-  }
-}
-
 // Whether the calendar allows this visit, leaving the other visits aside.
 pub fn can_book(studio: Studio, course: Course, visit: Visit, today: Date) -> Bool {
   recovery = studio.recovery(visit.kind)
@@ -100,7 +104,7 @@ fn is_paid_for(course: Course, kind: Str) -> Bool {
 
 // This also requires the planned visits to be in order, and after the used ones.
 fn keeps_minimum_gaps(studio: Studio, course: Course) -> Bool {
-  claim if result { are_all_spaced(studio.gaps, course.used, course.planned) }
+  claim result == are_all_spaced(studio, course.used, course.planned)
 
   for at, later in course.planned {
     if not is_far_from_all(studio, course.used, later) { return false }
@@ -111,9 +115,7 @@ fn keeps_minimum_gaps(studio: Studio, course: Course) -> Bool {
 }
 
 fn is_far_from_all(studio: Studio, visits: [Visit], later: Visit) -> Bool {
-  claim if result {
-    every earlier in visits { is_spaced(studio.gaps, earlier, later) }
-  }
+  claim result == every earlier in visits { is_spaced(studio, earlier, later) }
 
   for earlier in visits {
     if not is_far_enough(studio, earlier, later) { return false }
@@ -123,7 +125,7 @@ fn is_far_from_all(studio: Studio, visits: [Visit], later: Visit) -> Bool {
 }
 
 fn is_far_enough(studio: Studio, earlier: Visit, later: Visit) -> Bool {
-  claim if result { is_spaced(studio.gaps, earlier, later) }
+  claim result == is_spaced(studio, earlier, later)
 
   days = days_between(earlier.date, later.date)
   if studio.gaps.any(gap => joins(gap, earlier, later)) {
