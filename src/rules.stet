@@ -6,7 +6,7 @@ must only panic explicitly
 import time { Date, days_between }
 import ./calendar { Days, weekday_of }
 import ./course { Course, Visit, count_of }
-import ./promises { are_all_spaced, is_spaced }
+import ./promises { are_all_spaced, has_no_long_wait, is_spaced }
 import ./studio { Gap, Studio }
 
 // Whether every planned visit keeps every rule. Visits that were used are facts: they bind the
@@ -31,6 +31,9 @@ pub fn is_sound(studio: Studio, course: Course, today: Date) -> Bool {
       }
     }
   }
+
+  // She's never planned to wait longer than a maximum gap.
+  claim if result { has_no_long_wait(studio.gaps, course) }
 
   // No day of a treatment or its recovery is a protected day, and all come before the big day.
   claim if result {
@@ -137,6 +140,8 @@ fn is_far_enough(studio: Studio, earlier: Visit, later: Visit) -> Bool {
 }
 
 fn keeps_maximum_gaps(studio: Studio, course: Course) -> Bool {
+  claim result == has_no_long_wait(studio.gaps, course)
+
   visits = course.used + course.planned
   visits.all(earlier => {
     not course.starts_a_wait(earlier) or course.planned.all(later => {
