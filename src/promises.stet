@@ -1,9 +1,19 @@
 // The rules of NOTES.md, in the terms that claims use. None of this runs. It mustn't call the code
 // that it judges, or one slip would change both.
 
-import time { days_between }
+import time { Date, days_between }
 import ./course { Course, Visit }
 import ./studio { Gap, Studio }
+
+pub spec fn are_all_kept(studio: Studio, course: Course, today: Date) -> Bool {
+  are_all_spaced(studio, course.used, course.planned)
+    and has_no_long_wait(studio.gaps, course)
+    and every visit in course.planned {
+      heals_in_time(studio, course, visit)
+        and can_come(studio, course, visit.date, today)
+        and is_covered(course, visit.kind)
+    }
+}
 
 // Rule 1. Each planned visit is far enough from every used one, and from every earlier planned one.
 pub spec fn are_all_spaced(studio: Studio, used: [Visit], planned: [Visit]) -> Bool {
@@ -87,6 +97,36 @@ pub proof fn no_series_stalls(gaps: [Gap], course: Course, begun: Visit, later: 
   })
 
   if between is some(nearer) { no_series_stalls(gaps, course, nearer, later) }
+}
+
+// Rule 3. Each protected run of days is before the visit or after its recovery, and the big day is
+// after.
+pub spec fn heals_in_time(studio: Studio, course: Course, visit: Visit) -> Bool {
+  days = recovery(studio, visit)
+  (every span in course.protected {
+    span.last < visit.date or days_between(visit.date, span.first) > days
+  })
+    and if course.big_day is some(big_day) {
+      days_between(visit.date, big_day) > days
+    } else {
+      true
+    }
+}
+
+// Rule 4, and that a missed day isn't offered again.
+pub spec fn can_come(studio: Studio, course: Course, date: Date, today: Date) -> Bool {
+  date >= today
+    and 0 <= days_between(course.bought_on, date) < studio.validity_days
+    and (every weekday in studio.closed_weekdays { Int(weekday) + 1 != date.weekday() })
+    and (every span in studio.closed { date < span.first or span.last < date })
+    and (every trip in course.trips { date < trip.first or trip.last < date })
+    and not course.missed.has(date)
+}
+
+// Rule 5 needs this: no more sessions of the kind are used or planned than she bought.
+pub spec fn is_covered(course: Course, kind: Str) -> Bool {
+  course.used.count(visit => visit.kind == kind) + course.planned.count(visit => visit.kind == kind)
+    <= (course.sessions.get(kind) else 0)
 }
 
 spec fn recovery(studio: Studio, visit: Visit) -> Int {

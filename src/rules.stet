@@ -6,12 +6,15 @@ must only panic explicitly
 import time { Date, days_between }
 import ./calendar { Days, weekday_of }
 import ./course { Course, Visit, count_of }
-import ./promises { are_all_spaced, has_no_long_wait, is_spaced }
+import ./promises { are_all_spaced, can_come, has_no_long_wait, heals_in_time, is_spaced }
 import ./studio { Gap, Studio }
 
 // Whether every planned visit keeps every rule. Visits that were used are facts: they bind the
 // planned ones, but aren't judged themselves.
 pub fn is_sound(studio: Studio, course: Course, today: Date) -> Bool {
+  // It refuses no plan that keeps the rules. The other claims say what one that passes rules out.
+  claim result == promises.are_all_kept(studio, course, today)
+
   // No two treatments are closer than their minimum gap, whatever lies between them.
   claim if result { are_all_spaced(studio, course.used, course.planned) }
 
@@ -79,6 +82,10 @@ pub fn is_sound(studio: Studio, course: Course, today: Date) -> Bool {
 
 // Whether the calendar allows this visit, leaving the other visits aside.
 pub fn can_book(studio: Studio, course: Course, visit: Visit, today: Date) -> Bool {
+  // The search only tries these days, so refusing a good one would tell her that less fits.
+  claim result
+    == (heals_in_time(studio, course, visit) and can_come(studio, course, visit.date, today))
+
   recovery = studio.recovery(visit.kind)
   if course.big_day is some(big_day) and days_between(visit.date, big_day) <= recovery {
     return false
