@@ -5,6 +5,7 @@ must only panic explicitly
 import json { Json }
 import time { Date }
 import ./calendar { Span }
+import ./promises { has_true_records, is_settled }
 import ./studio { Kind, Studio }
 
 pub data Visit { date: Date, kind: Kind }
@@ -129,6 +130,8 @@ pub fn Course.miss(edit self, date: Date) fails CourseError {
 // Refuses a course that can't be planned safely from today. A past visit that's still only planned
 // isn't taken as missed: if she did have it, the next one could be booked too soon after.
 pub fn Course.validate(self, studio: Studio, today: Date) {
+  claim succeeds == (has_true_records(studio, self, today) and is_settled(@planned, @missed, today))
+
   for kind, _ in @sessions { studio.validate_kind(kind) }
   for visit in @planned {
     _ = @tally(visit.kind)

@@ -4,6 +4,7 @@ import time { Date }
 import ./board { Board }
 import ./changes { Change }
 import ./course { Course, Visit }
+import ./promises { has_clear_gaps, has_true_records, is_settled }
 import ./rules
 import ./search
 import ./shortfall { Shortfall }
@@ -35,6 +36,12 @@ pub fn plan(
   claim if succeeds {
     identical(result.course, Course { ..course, planned: result.course.planned })
   }
+
+  // It's only refused for a fault in what it was given, and never because too little fits.
+  claim succeeds
+    == (has_clear_gaps(studio)
+      and has_true_records(studio, course, today)
+      and is_settled(course.planned, course.missed, today))
 
   studio.validate()
   course.validate(studio, today)
@@ -93,6 +100,13 @@ pub fn repair(
       not (old course).missed.has(visit.date) and not missed.has(visit.date)
     }
   }
+
+  // It's refused for the same faults as a plan, or for a date that has no visit.
+  claim succeeds
+    == (has_clear_gaps(studio)
+      and has_true_records(studio, old course, today)
+      and is_settled((old course).planned, (old course).missed + missed, today)
+      and missed.all(date => (old course).planned.any(visit => visit.date == date)))
 
   for date in missed { course.miss(date) }
   plan(studio, course, today, effort)

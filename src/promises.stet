@@ -129,6 +129,28 @@ pub spec fn is_covered(course: Course, kind: Str) -> Bool {
     <= (course.sessions.get(kind) else 0)
 }
 
+// Every gap is between kinds that the studio offers, and is given once.
+pub spec fn has_clear_gaps(studio: Studio) -> Bool {
+  every at, gap in studio.gaps {
+    studio.recovery_days.has(gap.from)
+      and studio.recovery_days.has(gap.to)
+      and not is_listed(studio.gaps[..at], gap.from, gap.to)
+  }
+}
+
+// The course has only sessions that are offered and were bought, and records nothing after today.
+pub spec fn has_true_records(studio: Studio, course: Course, today: Date) -> Bool {
+  (every kind, _ in course.sessions { studio.recovery_days.has(kind) })
+    and (every visit in course.planned { is_covered(course, visit.kind) })
+    and (every visit in course.used { is_covered(course, visit.kind) and visit.date <= today })
+    and (course.restarted_on else today) <= today
+}
+
+// No past visit is still in the plan, unless it's known to have been missed.
+pub spec fn is_settled(planned: [Visit], missed: [Date], today: Date) -> Bool {
+  every visit in planned { visit.date >= today or missed.has(visit.date) }
+}
+
 spec fn recovery(studio: Studio, visit: Visit) -> Int {
   studio.recovery_days.get(visit.kind) else 0
 }

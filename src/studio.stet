@@ -5,6 +5,7 @@ must only panic explicitly
 import json { Json }
 import time { Date }
 import ./calendar { Days, PositiveDays, Span, Weekday, weekday_of }
+import ./promises
 
 // The name of a kind of treatment, such as "laser".
 pub type Kind = Text
@@ -38,6 +39,8 @@ pub StudioError is Shown {
 
 // Refuses a gap that would otherwise be ignored, such as one for a misspelled kind.
 pub fn Studio.validate(self) fails StudioError {
+  claim succeeds == promises.has_clear_gaps(self)
+
   for at, gap in @gaps {
     @validate_kind(gap.from)
     @validate_kind(gap.to)
