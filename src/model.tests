@@ -1,5 +1,5 @@
-// A slow, plain planner for small worlds, which tries every kind on every day. It's written from
-// NOTES.md and README.md, and calls none of the library's code.
+// A slow, plain planner, which tries every kind on every day. It's written from NOTES.md and
+// README.md, and calls none of the library's code.
 import random
 import time { Date }
 import ./calendar { Span, Weekday }
@@ -8,7 +8,7 @@ import ./studio { Gap, Studio }
 
 const kinds: List<Text> = ["a", "b", "c"]
 
-// Every world's last valid day comes before this one.
+// Every small world's last valid day comes before this one.
 const days_in_world = 24
 
 pub data World { studio: Studio, course: Course, today: Date }
@@ -105,8 +105,10 @@ fn World.is_free(self, visit: Visit) -> Bool {
 fn World.may_follow(self, before: [Visit], visit: Visit) -> Bool {
   bought = @course.sessions.get(visit.kind) else 0
   if before.count(earlier => earlier.kind == visit.kind) >= bought { return false }
-  if not @is_free(visit) { return false }
+  @is_free(visit) and @keeps_gaps(before, visit)
+}
 
+fn World.keeps_gaps(self, before: [Visit], visit: Visit) -> Bool {
   for earlier in before {
     days = number_of(visit.date) - number_of(earlier.date)
     gap = @listed(earlier.kind, visit.kind) else {
@@ -136,16 +138,125 @@ pub fn World.score(self, planned: [Visit]) -> (Int, Int) {
   (planned.size, planned.count(visit => @course.planned.has(visit)))
 }
 
-pub fn World.best_score(self) -> (Int, Int) {
-  @all_plans().map(planned => @score(planned)).max() else panic("the empty plan is one")
+// All that plans can come to. A key has the sessions placed of each kind, in the course's order,
+// and its value is the most old visits that such a plan keeps.
+pub type Outcomes = Map<List<Int>, Int>
+
+// The best score of any plan, and the most sessions of each kind that any plan places.
+pub data Limits { score: (Int, Int), most: Map<Text, Int> }
+
+pub fn World.limits(self) -> Limits {
+  outcomes = @outcomes()
+  var limits = Limits { score: (0, 0), most: Map() }
+  for placed, kept in outcomes {
+    limits.score = max(limits.score, (placed.sum(), kept))
+    for at, kind in @course.sessions.keys() {
+      limits.most[kind] = max(placed[at], limits.most.get(kind) else 0)
+    }
+  }
+
+  limits
 }
 
-// The most sessions of one kind that any plan places.
-pub fn World.most_of(self, kind: Str) -> Int {
-  counts = @all_plans().map(planned => planned.count(visit => visit.kind == kind))
-  counts.max() else panic("the empty plan is one")
+// A long series has too many plans to list. But only the latest visit of each kind bears on what
+// may follow, so plans that end alike go forward together, a day at a time.
+data Ending { latest: List<Visit>, outcomes: Outcomes }
+
+fn World.outcomes(self) -> Outcomes {
+  nothing = Outcomes.of_pairs([(List.filled(@course.sessions.size, 0), 0)])
+  var endings: List<Ending> = [Ending { latest: latest_of(@course.used), outcomes: nothing }]
+  for number in number_of(@today)..number_of(@course.bought_on) + @studio.validity_days {
+    var next = List<Ending>()
+    for at, kind in @course.sessions.keys() {
+      visit = Visit { date: day(number), kind }
+      if @is_free(visit) {
+        next.append(endings.filter_map(ending => @after(ending, at, visit)))
+      }
+    }
+
+    endings = @merged(endings + next, number + 1)
+  }
+
+  var outcomes = Outcomes()
+  for ending in endings { add_outcomes(edit outcomes, ending.outcomes) }
+  outcomes
 }
 
+// The plans that can go on with this visit, whose kind is at this position in the course.
+fn World.after(self, ending: Ending, at: Size, visit: Visit) -> Ending? {
+  if not @keeps_gaps(ending.latest, visit) { return none }
+  bought = @course.sessions.get(visit.kind) else 0
+  left = bought - @course.used.count(used => used.kind == visit.kind)
+  is_old = @course.planned.has(visit)
+  var outcomes = Outcomes()
+  for placed, kept in ending.outcomes {
+    if placed[at] == left { continue }
+    var more = copy placed
+    more[at] += 1
+    outcomes[more] = kept + Int(is_old)
+  }
+
+  if outcomes.is_empty() { return none }
+  Ending { latest: latest_of(ending.latest + [visit]), outcomes }
+}
+
+fn latest_of(visits: [Visit]) -> List<Visit> {
+  visits.filter(
+    visit => not visits.any(other => other.kind == visit.kind and other.date > visit.date)
+  )
+}
+
+// Endings are alike if, from this day on, each kind has to wait as long in both, and each maximum
+// gap runs out at the same time.
+fn World.merged(self, take endings: List<Ending>, number: Int) -> List<Ending> {
+  var alike = Map<(List<Int>, List<Int?>), Ending>()
+  for ending in take endings {
+    ready = @course.sessions.map((kind, _) => max(@first_day(ending.latest, kind), number))
+    due = @studio.gaps.map(gap => @last_day(ending.latest, gap).map(last => max(last, number - 1)))
+    if edit alike.get((ready, due)) is some(first) {
+      add_outcomes(edit first.outcomes, ending.outcomes)
+    } else {
+      alike[(ready, due)] = ending
+    }
+  }
+
+  alike.values()
+}
+
+fn World.first_day(self, latest: [Visit], kind: Str) -> Int {
+  days = latest.map(earlier => {
+    unlisted = max(@recovery(earlier.kind) + 1, @listed(kind, earlier.kind)?.min_days else 0)
+    number_of(earlier.date) + (@listed(earlier.kind, kind)?.min_days else unlisted)
+  })
+
+  days.max() else 0
+}
+
+fn World.last_day(self, latest: [Visit], gap: Gap) -> Int? {
+  most = try gap.max_days
+  earlier = try latest.first_where(visit => visit.kind == gap.from)
+  if latest.any(visit => visit.kind == gap.to and visit.date > earlier.date) { return none }
+  if @course.restarted_on is some(restart) and earlier.date < restart { return none }
+  number_of(earlier.date) + most
+}
+
+fn add_outcomes(edit outcomes: Outcomes, others: Outcomes) {
+  for placed, kept in others { outcomes[placed] = max(kept, outcomes.get(placed) else 0) }
+}
+
+test "merging the plans that end alike gives the outcomes of listing them all" (seed: u32) {
+  var world = random_world(seed)
+  world.course.planned = world.random_visits(seed)
+  var listed = Outcomes()
+  for planned in world.all_plans() {
+    placed = kinds.map(kind => Int(planned.count(visit => visit.kind == kind)))
+    listed[placed] = max(world.score(planned).1, listed.get(placed) else 0)
+  }
+
+  expect world.outcomes() == listed
+}
+
+// This is only for small worlds.
 fn World.all_plans(self) -> List<List<Visit>> {
   var plans: List<List<Visit>> = [[]]
   for number in 0..days_in_world {

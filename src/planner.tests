@@ -30,7 +30,7 @@ test "a plan places as many sessions as the model can" (seed: u32) {
   world = model.random_world(seed)
   planned = plan(world.studio, world.course, world.today).course.planned
   expect world.allows(planned)
-  expect world.score(planned) == world.best_score()
+  expect world.score(planned) == world.limits().score
 }
 
 // The first plan, with the visits before this day attended.
@@ -98,7 +98,7 @@ test "a repair places as many sessions and keeps as many visits as the model can
   planned = repair(world.studio, world.course, missed, world.today).course.planned
   world.course.missed = missed
   expect world.allows(planned)
-  expect world.score(planned) == world.best_score()
+  expect world.score(planned) == world.limits().score
 }
 
 test "a missed visit can push the last session past the big day" {
@@ -159,13 +159,14 @@ test "whatever the effort, the model agrees with what's said to be certain" (see
   world.course.planned = world.random_visits(seed)
   proposal = plan(world.studio, world.course, world.today, effort: each(0, search.default_effort))
   planned = proposal.course.planned
-  if proposal.is_best { expect world.score(planned) == world.best_score() }
+  limits = world.limits()
+  if proposal.is_best { expect world.score(planned) == limits.score }
 
   for kind, unplaced in proposal.unplaced {
     match unplaced.reason {
-      :overdue(_) => expect world.most_of(kind) == 0
-      :no_time => expect world.most_of(kind) <= planned.count(each => each.kind == kind)
-      :crowded => expect planned.size == world.best_score().0
+      :overdue(_) => expect limits.most[kind] == 0
+      :no_time => expect limits.most[kind] <= planned.count(each => each.kind == kind)
+      :crowded => expect planned.size == limits.score.0
       :not_found => expect not proposal.is_best
     }
   }
