@@ -66,10 +66,73 @@ fn random_studio(edit rng: random.Rng) -> Studio {
   studio
 }
 
-fn random_spans(edit rng: random.Rng, longest: Int) -> List<Span> {
+// A package of real size: two to four kinds, with three to eight sessions of each still to come.
+// The gaps are short, so that the model can try every day, and the package may or may not have
+// room.
+pub fn long_world(seed: Int) -> World {
+  var rng = random.new(seed)
+  sold = copy ["a", "b", "c", "d"][..2 + rng.below(3)]
+  days = 25 + rng.below(35)
+  today = rng.below(10)
+  var studio = Studio {
+    recovery_days: Map(),
+    closed_weekdays: rng.sample(Weekday.all, rng.below(3)),
+    closed: random_spans(edit rng, 3, days),
+    validity_days: days,
+  }
+
+  var course = Course {
+    bought_on: day(0),
+    sessions: Map(),
+    trips: random_spans(edit rng, 9, days),
+    protected: random_spans(edit rng, 2, days),
+    big_day: if rng.chance(0.3) { day(days - rng.below(8)) } else { none },
+    restarted_on: if rng.chance(0.2) { day(rng.below(today + 1)) } else { none },
+  }
+
+  for from in sold {
+    studio.recovery_days[from] = rng.below(3)
+    for to in sold {
+      if rng.chance(if from == to { 0.1 } else { 0.6 }) { continue }
+      min_days = if from == to { 3 + rng.below(5) } else { 1 + rng.below(4) }
+      max_days: Int? = if rng.chance(0.5) { min_days + rng.below(7) } else { none }
+      studio.gaps.push(Gap { from, to, min_days, max_days })
+    }
+
+    used = if rng.chance(0.3) { 1 + rng.below(2) } else { 0 }
+    for _ in 0..used {
+      course.used.push(Visit { date: day(rng.below(today + 1)), kind: from })
+    }
+
+    course.sessions[from] = used + 3 + rng.below(6)
+  }
+
+  World { studio, course, today: day(today) }
+}
+
+// She comes to the first few visits of her plan, and misses the next. She may also call off some
+// later ones, and book a trip.
+pub fn World.carry_on(edit self, seed: Int) {
+  if @course.planned.is_empty() { return }
+  var rng = random.stream(seed, 2)
+  for _ in 0..rng.below(min(@course.planned.size, 4)) {
+    @course.used.push(@course.planned.remove(0))
+  }
+
+  @today = day(number_of(@course.planned[0].date) + rng.below(2))
+  for at, visit in @course.planned {
+    if at == 0 or rng.chance(0.1) { @course.missed.push(visit.date) }
+  }
+
+  if rng.chance(0.3) {
+    @course.trips.append(random_spans(edit rng, 5, @studio.validity_days))
+  }
+}
+
+fn random_spans(edit rng: random.Rng, longest: Int, days: Int = days_in_world) -> List<Span> {
   var spans = List<Span>()
   for _ in 0..rng.below(3) {
-    first = rng.below(days_in_world)
+    first = rng.below(days)
     spans.push(Span { first: day(first), last: day(first + rng.below(longest)) })
   }
 

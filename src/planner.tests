@@ -1,5 +1,6 @@
 import ./course { CourseError }
-import ./model
+import ./model { Limits, World }
+import ./shortfall { Reason }
 import ./studio { Gap }
 import ./samples { bride, course_of, date, seoul_studio, span, visit }
 
@@ -154,12 +155,13 @@ test "far more sessions than days are counted, and not tried one by one" {
   expect proposal.unplaced.get("facial") == Shortfall { count: 999_999_999_987, reason: :no_time }
 }
 
-test "whatever the effort, the model agrees with what's said to be certain" (seed: u32) {
-  var world = model.random_world(seed)
-  world.course.planned = world.random_visits(seed)
-  proposal = plan(world.studio, world.course, world.today, effort: each(0, search.default_effort))
+fn World.proposal(self, effort: Int = search.default_effort) -> Proposal {
+  plan(@studio, @course, @today, effort)
+}
+
+fn expect_true_statements(world: World, limits: Limits, proposal: Proposal) {
   planned = proposal.course.planned
-  limits = world.limits()
+  expect world.allows(planned)
   if proposal.is_best { expect world.score(planned) == limits.score }
 
   for kind, unplaced in proposal.unplaced {
@@ -170,4 +172,67 @@ test "whatever the effort, the model agrees with what's said to be certain" (see
       :not_found => expect not proposal.is_best
     }
   }
+}
+
+test "whatever the effort, the model agrees with what's said to be certain" (seed: u32) {
+  var world = model.random_world(seed)
+  world.course.planned = world.random_visits(seed)
+  expect_true_statements(world, world.limits(), world.proposal(each(0, search.default_effort)))
+}
+
+// Enough for a few narrow passes, which often leave a long series unsettled.
+const little_effort = 2_000_000
+
+// The world after its first plan has been followed for a while, and then missed.
+fn after_a_miss(take world: World, seed: Int) -> World {
+  world.course.planned = world.proposal(little_effort).course.planned
+  world.carry_on(seed)
+  world
+}
+
+// The seeds are fixed, since the search doesn't promise the best plan for every tight package.
+test "a long series gets the model's most sessions and fewest moves" {
+  set_time_limit(120s)
+  seed = each(0..60)
+  world = each(model.long_world(seed), after_a_miss(model.long_world(seed), seed))
+  limits = world.limits()
+  proposal = world.proposal()
+  expect world.score(proposal.course.planned) == limits.score
+  expect_true_statements(world, limits, proposal)
+}
+
+test "a search of a long series that's cut short says only what the model agrees with" (seed: u32) {
+  set_time_limit(120s)
+  world = after_a_miss(model.long_world(seed), seed)
+  limits = world.limits()
+  for effort in [0, little_effort] {
+    expect_true_statements(world, limits, world.proposal(effort))
+  }
+}
+
+test "the long worlds have every reason, repairs that move several visits, and unsure plans" {
+  proposals =
+    List.filled_by(60, seed => after_a_miss(model.long_world(seed), seed).proposal(little_effort))
+  reasons = proposals.flat_map(proposal => proposal.unplaced.map((_, unplaced) => unplaced.reason))
+  expect reasons.any(reason => reason is :overdue(_))
+  expect reasons.has(each(Reason.no_time, :crowded, :not_found))
+  expect proposals.count(proposal => proposal.changes.size >= 3) >= 10
+  expect proposals.count(proposal => proposal.is_best) >= 30
+  expect proposals.any(proposal => not proposal.is_best)
+}
+
+test "a bride's series at the sample studio are repaired as well as the model can" {
+  set_time_limit(120s)
+  sessions: List<(Text, Size)> = each(
+    [("laser", 6), ("peel", 4)],
+    [("laser", 3), ("booster", 5)],
+    [("booster", 4), ("facial", 8)],
+  )
+  course = Course { ..bride(), sessions: Map.of_pairs(sessions) }
+  world =
+    after_a_miss(World { studio: seoul_studio(), course, today: course.bought_on }, each(0..4))
+  limits = world.limits()
+  proposal = world.proposal()
+  expect proposal.is_best
+  expect_true_statements(world, limits, proposal)
 }
