@@ -221,6 +221,30 @@ pub fn World.limits(self) -> Limits {
   limits
 }
 
+// The most sessions of a kind that would fit if no other were left, and if the only maximum gaps
+// were its own and those from these kinds.
+pub fn World.most_alone(self, kind: Str, bound_by: [Text]) -> Int {
+  var alone = copy self
+  for other, _ in @course.sessions {
+    if other != kind {
+      alone.course.sessions[other] = @course.used.count(used => used.kind == other)
+    }
+  }
+
+  for edit gap in alone.studio.gaps {
+    if gap.from != kind and not bound_by.has(gap.from) { gap.max_days = none }
+  }
+
+  alone.limits().most[kind]
+}
+
+// Whether a maximum gap is running from this used visit to the next one of a kind.
+pub fn World.waits_after(self, used: Visit, kind: Str) -> Bool {
+  gap = @listed(used.kind, kind) else return false
+  latest = latest_of(@course.used)
+  latest.has(used) and @last_day(latest, gap) is not none
+}
+
 // A long series has too many plans to list. But only the latest visit of each kind bears on what
 // may follow, so plans that end alike go forward together, a day at a time.
 data Ending { latest: List<Visit>, outcomes: Outcomes }

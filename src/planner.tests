@@ -134,6 +134,24 @@ test "a lapsed maximum from another kind is final only when none of that kind is
   expect reason == if peels == 1 { :overdue(course.used[0]) } else { none }
 }
 
+test "a session that waits for a visit which has no room isn't said to be crowded out" {
+  var studio = seoul_studio()
+  studio.gaps.push(Gap { from: "peel", to: "facial", min_days: 2, max_days: 5 })
+  today = date("2027-01-11")
+  var course = Course {
+    ..course_of([("peel", 2), ("facial", 1)]),
+    used: [visit("peel", "2027-01-04")],
+    big_day: date("2027-01-20"),
+  }
+
+  proposal = plan(studio, course, today)
+  expect proposal.course.planned.is_empty()
+  expect proposal.unplaced["facial"].reason == :held_back(course.used[0])
+
+  course.restarted_on = today
+  expect plan(studio, course, today).course.planned == [visit("facial", "2027-01-11")]
+}
+
 test "a session that would fit alone is crowded out" {
   course = Course { ..course_of([("laser", 1), ("peel", 1)]), big_day: date("2027-01-16") }
   proposal = first_plan(course)
@@ -165,10 +183,17 @@ fn expect_true_statements(world: World, limits: Limits, proposal: Proposal) {
   if proposal.is_best { expect world.score(planned) == limits.score }
 
   for kind, unplaced in proposal.unplaced {
+    placed = planned.count(each => each.kind == kind)
     match unplaced.reason {
-      :overdue(_) => expect limits.most[kind] == 0
-      :no_time => expect limits.most[kind] <= planned.count(each => each.kind == kind)
-      :crowded => expect planned.size == limits.score.0
+      :overdue(used) => expect limits.most[kind] == 0 and world.waits_after(used, kind)
+      :no_time => expect limits.most[kind] <= placed
+      :crowded => expect planned.size == limits.score.0 and limits.most[kind] > placed
+      :held_back(used) => {
+        expect planned.size == limits.score.0 and world.waits_after(used, kind)
+        expect world.most_alone(kind, bound_by: [used.kind])
+          <= placed
+          < world.most_alone(kind, bound_by: [])
+      }
       :not_found => expect not proposal.is_best
     }
   }
@@ -215,6 +240,7 @@ test "the long worlds have every reason, repairs that move several visits, and u
     List.filled_by(60, seed => after_a_miss(model.long_world(seed), seed).proposal(little_effort))
   reasons = proposals.flat_map(proposal => proposal.unplaced.map((_, unplaced) => unplaced.reason))
   expect reasons.any(reason => reason is :overdue(_))
+  expect reasons.any(reason => reason is :held_back(_))
   expect reasons.has(each(Reason.no_time, :crowded, :not_found))
   expect proposals.count(proposal => proposal.changes.size >= 3) >= 10
   expect proposals.count(proposal => proposal.is_best) >= 30

@@ -86,6 +86,7 @@ fn explain(reason: Reason, course: Course) -> Text {
       "Its gaps and the free days leave no room before the big day or expiry."
     }
     :crowded => "It could only take the place of another session."
+    :held_back(visit) => "It's held back by the maximum gap after the {visit.kind} on {visit.date}, which a restart would lift."
     :not_found => "No place was found among the other treatments."
   }
 }

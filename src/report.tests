@@ -61,3 +61,16 @@ test "a day that's protected too late to avoid gets a warning, until it has pass
   warning = "Warning: recovery from the laser on 2027-01-04 reaches a protected day."
   expect text(planner.plan(seoul_studio(), course, date(today))).contains(warning) == is_warned
 }
+
+test "each reason is explained in its own words" {
+  course = course_of([("peel", 1), ("facial", 1)])
+  peel = visit("peel", "2027-01-04")
+  expect explain(:overdue(peel), course)
+    == "The maximum gap after the peel on 2027-01-04 can't be kept, so the course needs a restart."
+  expect explain(:no_time, course)
+    == "Its gaps and the free days leave no room before the package expires."
+  expect explain(:crowded, course) == "It could only take the place of another session."
+  expect explain(:held_back(peel), course)
+    == "It's held back by the maximum gap after the peel on 2027-01-04, which a restart would lift."
+  expect explain(:not_found, course) == "No place was found among the other treatments."
+}

@@ -1,6 +1,6 @@
 // Says which sessions don't fit, and why.
 
-import ./board { Board }
+import ./board { Board, Series }
 import ./course { Course, Visit, count_of }
 import ./outlook { Outlook }
 import ./studio { Kind }
@@ -14,6 +14,9 @@ pub type Reason =
   | no_time
   // It could only take the place of another session.
   | crowded
+  // More would fit alone but for the maximum gap from this used visit of another kind, and giving
+  // that kind again wouldn't add a session. A restart lifts the gap.
+  | held_back(Visit)
   // The search found no place for it, but ran out of effort before it could rule one out.
   | not_found
 
@@ -57,18 +60,29 @@ fn reason_for(board: Board, course: Course, kind: Str, is_fullest: Bool) -> Reas
     // Another visit of the earlier kind would start the wait afresh.
     is_final = other == index or earlier.left == 0
     if is_final and series.after[other].due is some(due) and due < first {
-      date = course.waiting_since(earlier.kind, kind) else panic("a used visit set the due day")
-      return :overdue(Visit { date, kind: earlier.kind })
+      return :overdue(start_of_wait(course, earlier.kind, kind))
     }
   }
 
-  last = min(series.after[index].due else board.days, board.days - 1)
-  room = Outlook.new(board, index).best(series.left, first, last) / board.session_worth
-  if count_of(course.planned, kind) == room {
-    :no_time
-  } else if is_fullest {
-    :crowded
-  } else {
-    :not_found
-  }
+  outlook = Outlook.new(board, index)
+  planned = count_of(course.planned, kind)
+  if planned == room_by(board, series, outlook, series.after[index].due) { return :no_time }
+  if not is_fullest { return :not_found }
+
+  // With no other kind in the plan, it would have to start before any maximum gap ran out.
+  soonest = series.after.find_min_by(spacing => spacing.due else board.days)
+    else panic("it has one for itself")
+  if planned < room_by(board, series, outlook, series.after[soonest].due) { return :crowded }
+  :held_back(start_of_wait(course, board.series[soonest].kind, kind))
+}
+
+// How many of a series would fit alone, if the next of them couldn't be after this day.
+fn room_by(board: Board, series: Series, outlook: Outlook, due: Int?) -> Int {
+  last = min(due else board.days, board.days - 1)
+  if last < 0 { 0 } else { outlook.best(series.left, 0, last) / board.session_worth }
+}
+
+fn start_of_wait(course: Course, from: Str, to: Str) -> Visit {
+  date = course.waiting_since(from, to) else panic("a used visit set the due day")
+  Visit { date, kind: from }
 }
