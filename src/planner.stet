@@ -37,6 +37,14 @@ pub fn plan(
     identical(result.course, Course { ..course, planned: result.course.planned })
   }
 
+  // She's warned of just the used visits whose recovery reaches a protected day.
+  claim if succeeds {
+    every visit: Visit {
+      result.clashes.has(visit)
+        == (course.used.has(visit) and rules.spoils_a_protected_day(studio, course, visit, today))
+    }
+  }
+
   // It's only refused for a fault in what it was given, and never because too little fits.
   claim succeeds
     == (has_clear_gaps(studio)

@@ -102,6 +102,14 @@ pub fn can_book(studio: Studio, course: Course, visit: Visit, today: Date) -> Bo
 // Whether she's still recovering from this past visit on a protected day, today or later. No plan
 // can mend that for a used visit, but she needs to be told.
 pub fn spoils_a_protected_day(studio: Studio, course: Course, visit: Visit, today: Date) -> Bool {
+  claim if visit.date <= today {
+    result == any day: Date {
+      day >= today
+        and days_between(visit.date, day) <= (studio.recovery_days.get(visit.kind) else 0)
+        and (course.big_day == day or course.protected.any(span => span.first <= day <= span.last))
+    }
+  }
+
   days_to_go =
     Days.of(studio.recovery(visit.kind) - days_between(visit.date, today)) else return false
   course.protected.any(span => span.is_touched(today, days_to_go))
