@@ -32,6 +32,29 @@ test "making the changes turns the old plan into the new one" (
     == wanted.sorted_by(each => (each.date, each.kind))
 }
 
+test "no fewer changes would do, so a visit that stays is never said to move" (
+  before: List<(Bool, Bool)>,
+  after: List<(Bool, Bool)>,
+) {
+  was = before.map(pair => one_of_four(pair))
+  now = after.map(pair => one_of_four(pair))
+
+  // Within a kind, one move does the work of a drop and an addition.
+  var fewest = 0
+  for kind in ["laser", "peel"] {
+    var gone = 0, fresh = 0
+    for day in ["2027-01-04", "2027-01-05"] {
+      more =
+        now.count(each => each == visit(kind, day)) - was.count(each => each == visit(kind, day))
+      if more > 0 { fresh += more } else { gone -= more }
+    }
+
+    fewest += max(gone, fresh)
+  }
+
+  expect between(was, now).size == fewest
+}
+
 fn one_of_four(pair: (Bool, Bool)) -> Visit {
   visit(if pair.0 { "laser" } else { "peel" }, if pair.1 { "2027-01-04" } else { "2027-01-05" })
 }
