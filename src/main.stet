@@ -39,6 +39,7 @@ BadFile is Shown {
 
 fn run(options: Options) -> Proposal {
   claim if options.dry_run { io.update never called }
+  claim never uses files except [files.read, io.update]  // So a dry run has no other way to save.
 
   today = options.today else zone.local(system.time_zone()).to_local(Clock.now()).date
   studio = json.decode_strict<Studio>(io.read(options.studio.path())) catch json.Error(problem) {

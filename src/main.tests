@@ -99,6 +99,24 @@ test "a missing file, a misspelled field and an unknown kind are refused" with s
   })
 }
 
+test "a damaged studio, an overdrawn course and a mistyped option are refused" with scenarios {
+  with_tool(() => {
+    expect spacing("--today 2027-01-04 --mised 2027-01-04").exit_code == 2
+
+    extra = `"used": [{"date": "2027-01-04", "kind": "peel"}], "sessions"`
+    write_file("course", lasers.replace(`"sessions"`, extra))
+    expect spacing("--today 2027-01-04")
+      == refusal("more peel sessions are used or planned than were bought")
+
+    write_file("studio", samples.studio_json.replace(`"to": "booster"`, `"to": "peel"`))
+    expect spacing("--today 2027-01-04") == refusal("the gap from laser to peel is given twice")
+
+    write_file("studio", samples.studio_json.replace(`"max_days": 45`, `"max_day": 45`))
+    expect spacing("--today 2027-01-04")
+      == refusal(`studio: "gaps[0]": line 4: max_day isn't allowed here. Did you mean max_days?`)
+  })
+}
+
 test "two desks that change one course act as if they took turns" with scenarios {
   with_tool(() => {
     _ = spacing("--today 2027-01-04")
