@@ -110,6 +110,36 @@ pub fn long_world(seed: Int) -> World {
   World { studio, course, today: day(today) }
 }
 
+// A few sessions, in a package that lasts far longer than they need. The studio seldom opens, one
+// thing may keep her away for weeks, and an old visit may be far off.
+pub fn quiet_world(seed: Int) -> World {
+  var rng = random.new(seed)
+  var world = World {
+    studio: Studio {
+      recovery_days: Map.of_pairs([("a", rng.below(3)), ("b", rng.below(10))]),
+      closed_weekdays: rng.sample(Weekday.all, 5 + rng.below(2)),
+      validity_days: 200,
+    },
+    course: Course {
+      bought_on: day(0),
+      sessions: Map.of_pairs([("a", 1 + rng.below(4)), ("b", rng.below(2))]),
+    },
+    today: day(rng.below(7)),
+  }
+
+  last = 7 + rng.below(100)
+  away = Span { first: day(0), last: day(last) }
+  match rng.below(5) {
+    0 => world.studio.closed.push(away)
+    1 => world.course.trips.push(away)
+    2 => world.course.protected.push(away)
+    3 => world.course.missed = day(0).through(day(last))
+    else => world.course.planned.push(Visit { date: day(last), kind: "a" })
+  }
+
+  world
+}
+
 // She comes to the first few visits of her plan, and misses the next. She may also call off some
 // later ones, and book a trip.
 pub fn World.carry_on(edit self, seed: Int) {

@@ -247,6 +247,11 @@ test "the long worlds have every reason, repairs that move several visits, and u
   expect proposals.any(proposal => not proposal.is_best)
 }
 
+test "the search looks far enough ahead in a package that lasts for months" (seed: u32) {
+  world = model.quiet_world(seed)
+  expect world.score(world.proposal().course.planned) == world.limits().score
+}
+
 test "a bride's series at the sample studio are repaired as well as the model can" {
   set_time_limit(120s)
   sessions: List<(Text, Size)> = each(
