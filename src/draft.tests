@@ -47,3 +47,18 @@ test "a maximum between two kinds counts from the nearer visit" {
   expect dates_for([peel, peel, facial, facial], package(), studio) == "01-04 01-25 01-27 02-10"
   expect dates_for([facial, peel, facial], package(), studio) == "01-04 01-13 01-18"
 }
+
+test "two visits that are pulled later at once both land on free days" {
+  studio = Studio {
+    ..seoul_studio(),
+    gaps: [
+      Gap { from: "facial", to: "facial", min_days: 40 },
+      Gap { from: "laser", to: "facial", min_days: 1, max_days: 26 },
+      Gap { from: "peel", to: "facial", min_days: 1, max_days: 5 },
+    ],
+  }
+
+  // The facial pulls the laser onto a Sunday, and the peel into the holiday.
+  course = Course { ..package(), used: [visit("facial", "2027-01-03")] }
+  expect dates_for([laser, peel, facial], course, studio) == "01-18 02-10 02-12"
+}

@@ -60,6 +60,17 @@ test "the later sessions move too, if waiting for the next would break the maxim
     == [visit("booster", "2027-01-26"), visit("booster", "2027-02-16")]
 }
 
+test "a visit that could stay is moved, if that lets two later ones stay" {
+  later = [visit("laser", "2027-03-10"), visit("laser", "2027-03-31")]
+  course = Course {
+    ..course_of([("laser", 3)]),
+    planned: [visit("laser", "2027-01-04")] + later,
+    trips: [span("2027-01-05..2027-03-01")],
+  }
+
+  expect first_plan(course).changes == [:moved(date("2027-01-04"), visit("laser", "2027-04-21"))]
+}
+
 test "a day that was missed earlier isn't offered by a later repair" {
   today = date("2027-01-04")
   var course = first_plan(course_of([("laser", 1)])).course
