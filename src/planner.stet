@@ -109,6 +109,15 @@ pub fn repair(
     }
   }
 
+  // It gives the same warnings as a plan.
+  claim if succeeds {
+    every visit: Visit {
+      result.clashes.has(visit)
+        == ((old course).used.has(visit)
+          and rules.spoils_a_protected_day(studio, result.course, visit, today))
+    }
+  }
+
   // It's refused for the same faults as a plan, or for a date that has no visit.
   claim succeeds
     == (has_clear_gaps(studio)
