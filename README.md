@@ -83,19 +83,28 @@ fn main() {
 The search places as many sessions as it can, and then moves as few as it can. A usual package takes a few milliseconds, and one that's too tight to fit takes up to a few seconds. The work is limited (`effort`), so a tight package may get a plan that's a session short or has a needless move. `is_best` says when that has been ruled out, and the report says when it hasn't.
 
 ## What's proved, checked and tested
+The proofs are about calls that return. They don't show that the search never stops the program, or that it places anything. src/promises.stet has the rules as the claims state them.
+
 **Proved**
 - In every plan that's returned, the sessions used, planned and unplaced add up to the number bought, for each kind. That the search doesn't plan too many is one of the checks below.
-- Planning changes nothing in a course but its planned visits, and a repair only its missed days as well.
-- Attending turns one planned session into a used one of the same kind.
+- Planning changes nothing in a course but its planned visits. A repair also adds the days that it's given to the missed ones, and forgets none that was missed earlier.
+- Attending moves the visit on that date from planned to used, and leaves every other visit as it was.
+- A plan is refused just when a kind is unknown, a gap is given twice, more sessions are used or planned than were bought, a used visit or a restart is dated after today, or a past visit is neither attended nor missed. A repair is also refused for a date that has no visit.
+- A proposal's `clashes` are just the used visits whose recovery reaches a protected day or the big day, today or later.
+- A dry run writes no file.
 
-**Checked on every call.** It's proved that no plan is returned without passing src/rules.stet, where one that failed would stop the program. It's also proved that in a plan that passes:
+**Checked on every call.** It's proved that no plan is returned without passing src/rules.stet, where one that failed would stop the program. It's also proved that a plan passes just when:
 - no more sessions are planned than she has left;
-- each planned visit keeps every minimum gap that the studio lists, from every used visit and every earlier planned one;
+- each planned visit comes after every used visit and every earlier planned one, by at least the minimum gap. Where the studio doesn't list that direction, she has recovered and the opposite direction's minimum is kept;
+- no planned visit is more than a maximum gap after the nearest earlier visit of those two kinds, if that's of the gap's first kind and isn't before a restart;
 - no planned visit or its recovery touches a protected day or reaches the big day;
-- no planned visit is in the past, on a closing day, on a trip or outside the package's validity.
+- no planned visit is in the past, on a closing day, on a trip, on a missed day or outside the package's validity.
 
-The same check covers maximum gaps, gaps that aren't listed and missed days, but that it gets those right is only tested.
+Used visits aren't judged among themselves, and nor is the wait after the last visit that has a date.
 
 **Only tested**
-- That the most sessions are placed with the fewest moves, and that `is_best` and the reasons for unplaced sessions are true. Small random courses are compared with a model that tries every day (src/model.tests).
-- The list of changes, the report and the command, including two runs at once and a crash during a save. test/busy_year.py runs the built program through 60 sessions and 8 missed visits.
+- That the search's plans pass that check, that the most sessions are placed with the fewest moves, and that `is_best` and the reasons for unplaced sessions are true. These are compared with a model that tries every day (src/model.tests), on:
+  - small random courses, and ones that last far longer than they need;
+  - plans and repairs of two to four kinds with three to eight sessions left of each, and gaps of days in place of weeks. Sixty fixed packages have to get the best plan and repair. Random ones, with the search cut short, have to say nothing false;
+  - repairs of two kinds at a time, with the sample studio's own gaps.
+- The list of changes, the report and the rest of the command: what it reads and saves, two runs at once and a crash during a save. test/busy_year.py runs the built program through 60 sessions and 8 missed visits.
