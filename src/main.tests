@@ -63,6 +63,18 @@ test "unplaced sessions give exit code 1, and a restart brings them back" with s
   })
 }
 
+test "a restart that's asked for on the day of a visit works on that day" with scenarios {
+  with_tool(() => {
+    _ = spacing("--today 2027-01-04")
+    saved = read_file("course") else panic("it was saved")
+    write_file("course", saved.replace(`"trips": []`, `"trips": ["2027-01-20..2027-03-01"]`))
+    expect spacing("--today 2027-01-04 --attended 2027-01-04").stdout.contains("needs a restart")
+
+    expect spacing("--today 2027-01-04 --restart").exit_code == 0
+    expect spacing("--today 2027-01-04").stdout.contains("2027-03-02 tue  laser  2 of 3  planned")
+  })
+}
+
 test "a dry run prints the same plan, and saves nothing" with scenarios {
   with_tool(() => {
     tried = spacing("--today 2027-01-04 --dry-run")
