@@ -5,7 +5,7 @@ must only panic explicitly
 import json { Json }
 import time { Date }
 import ./calendar { Span }
-import ./promises { has_true_records, is_settled }
+import ./promises { has_true_records, is_settled, is_since_restart }
 import ./studio { Kind, Studio }
 
 pub data Visit { date: Date, kind: Kind }
@@ -125,6 +125,20 @@ pub fn Course.miss(edit self, date: Date) fails CourseError {
 
   if not @planned.any(visit => visit.date == date) { fail :no_visit(date) }
   @missed.push_unique(date)
+}
+
+// Lifts the maximum gaps that run from the visits she has had, so that the course can go on.
+pub fn Course.restart(edit self, today: Date) {
+  claim identical(self, Course { ..old self, restarted_on: @restarted_on })
+
+  // No visit that she's had still limits how late another may be.
+  claim every visit in @used {
+    every later: Date {
+      if visit.date <= today and visit.date < later { not is_since_restart(self, visit) }
+    }
+  }
+
+  @restarted_on = today
 }
 
 // Refuses a course that can't be planned safely from today. A past visit that's still only planned

@@ -65,7 +65,7 @@ fn propose(options: Options, studio: Studio, course_json: [u8], today: Date) -> 
   }
 
   for date in options.attended { course.attend(date, today) }
-  if options.restart { course.restarted_on = today }
+  if options.restart { course.restart(today) }
   planner.repair(studio, course, options.missed, today)
 }
 

@@ -54,7 +54,7 @@ pub spec fn has_no_long_wait(gaps: [Gap], course: Course) -> Bool {
   }
 }
 
-spec fn is_since_restart(course: Course, visit: Visit) -> Bool {
+pub spec fn is_since_restart(course: Course, visit: Visit) -> Bool {
   course.restarted_on is none or course.restarted_on is some(restart) and restart <= visit.date
 }
 
