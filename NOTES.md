@@ -4,7 +4,6 @@
 - **Which pairs does a maximum gap bind?** It can't be every pair, or six lasers could never be both 21 days apart and within 42 of each other. So a minimum holds between every pair, and a maximum from A to B holds from an A to a later B with no other A or B between them. It doesn't demand that a B follows.
 - **What if a missed visit lets a maximum gap run out?** The planner never waives a studio's rule by itself. It leaves those sessions unplaced and says why, and the studio can then restart the course.
 - **Is one more session worth any number of moves?** We assume so, since it's paid for. All kinds of session count the same.
-- **Should a restart cover a visit on the same day?** It doesn't. If she's treated today and a long trip already rules out the next visit, the report asks for a restart, which only takes effect if it's made tomorrow or later.
 
 ## Rules that must always hold
 1. No two of my treatments are closer than the studio's minimum gap, even with other visits between them.
@@ -27,4 +26,4 @@
 - Once the big day has passed, nothing more is planned until it's removed from the course.
 - Planning again with nothing new moves nothing, unless that finds room for another session.
 - I'm only told that a session could take another's place if it could. If more of its kind would fit alone but for the maximum gap from a used visit of another kind, I'm told of that gap, and that a restart lifts it.
-- A restart lifts every maximum gap that runs from a visit before that day, and no minimum.
+- A restart lifts every maximum gap that runs from a visit I've had, even earlier that day, and no minimum. The gaps after later visits count as usual.

@@ -74,7 +74,7 @@ fn main() {
 
   bought = Course { bought_on: today, sessions: Map.of_pairs([("laser", 4)]) }
   var course = planner.plan(studio, bought, today).course
-  course.attend(today, today)
+  course.attend(today, today)  // And course.restart(today), if a maximum gap runs out.
   repaired = planner.repair(studio, course, [course.planned[0].date], today)
   Console.print(report.text(repaired))  // Or read its course, changes and unplaced.
 }
@@ -89,7 +89,8 @@ The proofs are about calls that return. They don't show that the search never st
 - In every plan that's returned, the sessions used, planned and unplaced add up to the number bought, for each kind. That the search doesn't plan too many is one of the checks below.
 - Planning changes nothing in a course but its planned visits. A repair also adds the days that it's given to the missed ones, and forgets none that was missed earlier.
 - Attending moves the visit on that date from planned to used, and leaves every other visit as it was.
-- A plan is refused just when a kind is unknown, a gap is given twice, more sessions are used or planned than were bought, a used visit or a restart is dated after today, or a past visit is neither attended nor missed. A repair is also refused for a date that has no visit.
+- A restart lifts the maximum gaps after all the visits that she's had, and after none that's planned.
+- A plan is refused just when a kind is unknown, a gap is given twice, more sessions are used or planned than were bought, a used visit or a restart is dated after today (a restart after today's visit is dated tomorrow), or a past visit is neither attended nor missed. A repair is also refused for a date that has no visit.
 - A proposal's `clashes` are just the used visits whose recovery reaches a protected day or the big day, today or later.
 - A dry run writes no file.
 

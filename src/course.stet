@@ -5,7 +5,7 @@ must only panic explicitly
 import json { Json }
 import time { Date }
 import ./calendar { Span }
-import ./promises { has_true_records, is_settled, is_since_restart }
+import ./promises { has_true_records, is_restart_made, is_settled, is_since_restart }
 import ./studio { Kind, Studio }
 
 pub data Visit { date: Date, kind: Kind }
@@ -138,7 +138,16 @@ pub fn Course.restart(edit self, today: Date) {
     }
   }
 
-  @restarted_on = today
+  // The course can be planned straight away, and `plan` claims that later waits count again.
+  claim is_restart_made(self, today)
+
+  @restarted_on = @restart_day(today)
+}
+
+// There's one session a day, so if she's had today's, the course goes on from tomorrow. The last
+// day of the calendar has no tomorrow, and so no wait to lift.
+fn Course.restart_day(self, today: Date) -> Date {
+  if @used.any(visit => visit.date == today) { today.plus_days(1) else today } else { today }
 }
 
 // Refuses a course that can't be planned safely from today. A past visit that's still only planned
@@ -157,5 +166,11 @@ pub fn Course.validate(self, studio: Studio, today: Date) {
     if visit.date > today { fail CourseError.in_future(visit.date) }
   }
 
-  if @restarted_on is some(date) and date > today { fail CourseError.in_future(date) }
+  @validate_restart(today)
+}
+
+fn Course.validate_restart(self, today: Date) fails CourseError {
+  claim succeeds == is_restart_made(self, today)
+
+  if @restarted_on is some(date) and date > @restart_day(today) { fail CourseError.in_future(date) }
 }

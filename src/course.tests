@@ -61,3 +61,23 @@ test "a visit or a restart that's recorded for a later day is refused" {
   expect early_visit.validate(seoul_studio(), today) fails CourseError.in_future(_)
   expect early_restart.validate(seoul_studio(), today) fails CourseError.in_future(_)
 }
+
+test "a restart after today's visit counts from tomorrow, and no later" {
+  today = date("2027-01-04")
+  var course = booked_course()
+  course.attend(today, today)
+  course.restart(today)
+  expect course.restarted_on == date("2027-01-05")
+  course.validate(seoul_studio(), today)
+
+  course.restarted_on = date("2027-01-06")
+  expect course.validate(seoul_studio(), today) fails CourseError.in_future(_)
+}
+
+test "a restart before today's visit doesn't lift the wait after it" {
+  today = date("2027-01-04")
+  var course = booked_course()
+  course.restart(today)
+  course.attend(today, today)
+  expect course.waiting_since("laser", "laser") == today
+}

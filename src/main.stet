@@ -18,7 +18,7 @@ data Options {
   course: cli.File,      // the client's package, trips and important dates, as JSON
   attended: List<Date>,  // she came to the visit on this date
   missed: List<Date>,    // she missed the visit on this date, or can't come to it
-  restart: Bool,         // stop counting maximum gaps from the visits before today
+  restart: Bool,         // stop counting maximum gaps from the visits that she's had
   today: Date?,          // plan from this date, in place of the clock's
   dry_run: Bool,         // print the plan without saving it
 }

@@ -4,7 +4,7 @@ import time { Date }
 import ./board { Board }
 import ./changes { Change }
 import ./course { Course, Visit }
-import ./promises { has_clear_gaps, has_true_records, is_settled }
+import ./promises { has_clear_gaps, has_true_records, is_settled, is_since_restart }
 import ./rules
 import ./search
 import ./shortfall { Shortfall }
@@ -35,6 +35,11 @@ pub fn plan(
   claim if succeeds { shortfall.adds_up(result.course, result.unplaced) }
   claim if succeeds {
     identical(result.course, Course { ..course, planned: result.course.planned })
+  }
+
+  // No restart lifts the maximum gap after a visit that's still to come.
+  claim if succeeds {
+    every visit in result.course.planned { is_since_restart(course, visit) }
   }
 
   // She's warned of just the used visits whose recovery reaches a protected day.

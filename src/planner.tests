@@ -128,7 +128,7 @@ test "sessions whose maximum gap has run out wait for a restart" {
   expect plan(seoul_studio(), course, today).unplaced.get("laser")
     == Shortfall { count: 2, reason: :overdue(course.used[0]) }
 
-  course.restarted_on = today
+  course.restart(today)
   expect plan(seoul_studio(), course, today).unplaced.is_empty()
 }
 
@@ -159,7 +159,7 @@ test "a session that waits for a visit which has no room isn't said to be crowde
   expect proposal.course.planned.is_empty()
   expect proposal.unplaced["facial"].reason == :held_back(course.used[0])
 
-  course.restarted_on = today
+  course.restart(today)
   expect plan(studio, course, today).course.planned == [visit("facial", "2027-01-11")]
 }
 

@@ -143,7 +143,13 @@ pub spec fn has_true_records(studio: Studio, course: Course, today: Date) -> Boo
   (every kind, _ in course.sessions { studio.recovery_days.has(kind) })
     and (every visit in course.planned { is_covered(course, visit.kind) })
     and (every visit in course.used { is_covered(course, visit.kind) and visit.date <= today })
-    and (course.restarted_on else today) <= today
+    and is_restart_made(course, today)
+}
+
+// A restart is only dated tomorrow if it was made after today's visit.
+pub spec fn is_restart_made(course: Course, today: Date) -> Bool {
+  days_ahead = days_between(today, course.restarted_on else today)
+  days_ahead <= 0 or (days_ahead == 1 and course.used.any(visit => visit.date == today))
 }
 
 // No past visit is still in the plan, unless it's known to have been missed.
