@@ -163,6 +163,21 @@ test "a session that waits for a visit which has no room isn't said to be crowde
   expect plan(studio, course, today).course.planned == [visit("facial", "2027-01-11")]
 }
 
+test "sessions that their own maximum gap holds back aren't said to have no time" {
+  today = date("2027-01-05")
+  var course = Course {
+    ..course_of([("laser", 4)]),
+    used: [visit("laser", "2027-01-04")],
+    trips: [span("2027-01-27..2027-03-20")],
+  }
+
+  expect plan(seoul_studio(), course, today).unplaced.get("laser")
+    == Shortfall { count: 2, reason: :held_back(course.used[0]) }
+
+  course.restart(today)
+  expect plan(seoul_studio(), course, today).unplaced.is_empty()
+}
+
 test "a session that would fit alone is crowded out" {
   course = Course { ..course_of([("laser", 1), ("peel", 1)]), big_day: date("2027-01-16") }
   proposal = first_plan(course)
