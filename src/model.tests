@@ -268,6 +268,12 @@ pub fn World.most_alone(self, kind: Str, bound_by: [Text]) -> Int {
   alone.limits().most[kind]
 }
 
+// The same world, with no maximum gap running from any used visit.
+pub fn World.restarted(self) -> World {
+  days_after = @course.used.map(visit => day(number_of(visit.date) + 1))
+  World { ..self, course: Course { ..@course, restarted_on: days_after.max() } }
+}
+
 // Whether a maximum gap is running from this used visit to the next one of a kind.
 pub fn World.waits_after(self, used: Visit, kind: Str) -> Bool {
   gap = @listed(used.kind, kind) else return false

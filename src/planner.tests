@@ -212,7 +212,10 @@ fn expect_true_statements(world: World, limits: Limits, proposal: Proposal) {
     placed = planned.count(each => each.kind == kind)
     match unplaced.reason {
       :overdue(used) => expect limits.most[kind] == 0 and world.waits_after(used, kind)
-      :no_time => expect limits.most[kind] <= placed
+      :no_time => {
+        expect limits.most[kind] <= placed
+        expect world.restarted().most_alone(kind, bound_by: []) <= placed
+      }
       :crowded => expect planned.size == limits.score.0 and limits.most[kind] > placed
       :held_back(used) => {
         expect planned.size == limits.score.0 and world.waits_after(used, kind)
