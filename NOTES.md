@@ -25,5 +25,5 @@
 - Used visits are facts. They may break the rules among themselves, and still bind every planned visit. Treatments from another package aren't known.
 - Once the big day has passed, nothing more is planned until it's removed from the course.
 - Planning again with nothing new moves nothing, unless that finds room for another session.
-- I'm only told that a session could take another's place if it could. If more of its kind would fit alone but for the maximum gap from a used visit of another kind, I'm told of that gap, and that a restart lifts it.
+- I'm only told that a session could take another's place if it could. If more of its kind would fit alone but for the maximum gap from a used visit, of that kind or another, I'm told of that gap, and that a restart lifts it.
 - A restart lifts every maximum gap that runs from a visit I've had, even earlier that day, and no minimum. The gaps after later visits count as usual.

@@ -217,6 +217,10 @@ fn expect_true_statements(world: World, limits: Limits, proposal: Proposal) {
         expect world.restarted().most_alone(kind, bound_by: []) <= placed
       }
       :crowded => expect planned.size == limits.score.0 and limits.most[kind] > placed
+      :held_back(used) if used.kind == kind => {
+        expect world.waits_after(used, kind)
+        expect limits.most[kind] <= placed < world.restarted().most_alone(kind, bound_by: [])
+      }
       :held_back(used) => {
         expect planned.size == limits.score.0 and world.waits_after(used, kind)
         expect world.most_alone(kind, bound_by: [used.kind])

@@ -10,12 +10,12 @@ pub data Shortfall { count: Size, reason: Reason }
 pub type Reason =
   // The maximum gap from this used visit runs out before the first free day. A restart lifts it.
   | overdue(Visit)
-  // No more would fit, even if it were the only kind left.
+  // No more would fit, even if it were the only kind left and the course were restarted.
   | no_time
   // It could only take the place of another session.
   | crowded
-  // More would fit alone but for the maximum gap from this used visit of another kind, and giving
-  // that kind again wouldn't add a session. A restart lifts the gap.
+  // More would fit alone but for the maximum gap from this used visit. If that's of another kind,
+  // giving it again wouldn't add a session. A restart lifts the gap.
   | held_back(Visit)
   // The search found no place for it, but ran out of effort before it could rule one out.
   | not_found
@@ -66,7 +66,11 @@ fn reason_for(board: Board, course: Course, kind: Str, is_fullest: Bool) -> Reas
 
   outlook = Outlook.new(board, index)
   planned = count_of(course.planned, kind)
-  if planned == room_by(board, series, outlook, series.after[index].due) { return :no_time }
+  if planned == room_by(board, series, outlook, none) { return :no_time }
+  if planned == room_by(board, series, outlook, series.after[index].due) {
+    return :held_back(start_of_wait(course, kind, kind))
+  }
+
   if not is_fullest { return :not_found }
 
   // With no other kind in the plan, it would have to start before any maximum gap ran out.
