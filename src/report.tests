@@ -74,3 +74,21 @@ test "each reason is explained in its own words" {
     == "It's held back by the maximum gap after the peel on 2027-01-04, which a restart would lift."
   expect explain(:not_found, course) == "No place was found among the other treatments."
 }
+
+test "sessions that are crowded out by two maximum gaps are told that a restart makes room" {
+  today = date("2027-01-12")
+  var course = Course {
+    ..course_of([("laser", 4), ("booster", 4)]),
+    used: [visit("laser", "2027-01-04"), visit("booster", "2027-01-11")],
+    trips: [span("2027-01-20..2027-02-14")],
+  }
+
+  expect text(planner.plan(seoul_studio(), course, today)).ends_with("""
+    Unplaced: booster 2 to 4 of 4. It could only take the place of another session.
+    A restart would make room for 3 more sessions.
+
+    """)
+
+  course.restart(today)
+  expect planner.plan(seoul_studio(), course, today).unplaced.is_empty()
+}
