@@ -1,3 +1,4 @@
+import ./model
 import ./samples { course_of, date, seoul_studio, span, visit }
 
 test "a repair shows what's used, kept, new, dropped and unplaced" {
@@ -91,4 +92,20 @@ test "sessions that are crowded out by two maximum gaps are told that a restart 
 
   course.restart(today)
   expect planner.plan(seoul_studio(), course, today).unplaced.is_empty()
+}
+
+test "the report says how many sessions a restart would save, just when the model finds any" {
+  var helped = 0
+  for seed in 0..1_000 {
+    world = model.random_world(seed)
+    saved = world.restarted().limits().score.0 - world.limits().score.0
+    advice = text(planner.plan(world.studio, world.course, world.today))
+      .lines()
+      .first_where(line => line.starts_with("A restart"))
+    expect advice.map(line => line.contains(" {saved} more "))
+      == if saved > 0 { true } else { none }
+    if saved > 0 { helped += 1 }
+  }
+
+  expect helped > 50
 }
