@@ -26,4 +26,5 @@
 - Once the big day has passed, nothing more is planned until it's removed from the course.
 - Planning again with nothing new moves nothing, unless that finds room for another session.
 - I'm only told that a session could take another's place if it could. If more of its kind would fit alone but for the maximum gap from a used visit, of that kind or another, I'm told of that gap, and that a restart lifts it.
+- If a restart would place more of my sessions, I'm told how many, but only once it's certain that no more fit without one.
 - A restart lifts every maximum gap that runs from a visit I've had, even earlier that day, and no minimum. The gaps after later visits count as usual.

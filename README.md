@@ -32,7 +32,7 @@ The last line prints:
     booster       3     0        3         0
     facial        5     0        5         0
 
-`--attended` and `--missed` can be repeated, and `--missed` also calls off a visit that's still to come. If a maximum gap has run out, `--restart` lets the course go on. `--dry-run` saves nothing. Without `--today`, it's the machine's local date. After editing either file, run it again to repair the plan.
+`--attended` and `--missed` can be repeated, and `--missed` also calls off a visit that's still to come. If a maximum gap holds sessions back, the report says so, and `--restart` lets the course go on. `--dry-run` saves nothing. Without `--today`, it's the machine's local date. After editing either file, run it again to repair the plan.
 
 It exits with 0 if every session has a date, with 1 if some don't (the plan is still saved), with 2 for wrong input or a file that can't be read or saved, and with 3 if the plan couldn't be printed.
 
@@ -104,7 +104,7 @@ The proofs are about calls that return. They don't show that the search never st
 Used visits aren't judged among themselves, and nor is the wait after the last visit that has a date.
 
 **Only tested**
-- That the search's plans pass that check, that the most sessions are placed with the fewest moves, and that `is_best` and the reasons for unplaced sessions are true. These are compared with a model that tries every day (src/model.tests), on:
+- That the search's plans pass that check, that the most sessions are placed with the fewest moves, and that `is_best`, `gained_by_restart` and the reasons for unplaced sessions are true. These are compared with a model that tries every day (src/model.tests), on:
   - small random courses, and ones that last far longer than they need;
   - plans and repairs of two to four kinds with three to eight sessions left of each, and gaps of days in place of weeks. Sixty fixed packages have to get the best plan and repair. Random ones, with the search cut short, have to say nothing false;
   - repairs of two kinds at a time, with the sample studio's own gaps.

@@ -63,6 +63,11 @@ pub fn Board.date_of(self, day: Int) -> Date {
   @start.plus_days(day) else panic("a board ends within the calendar")
 }
 
+// Whether a maximum gap is running from any used visit.
+pub fn Board.has_a_wait_running(self) -> Bool {
+  @series.any(series => series.after.any(spacing => spacing.due is not none))
+}
+
 pub fn Series.free_from(self, day: Int) -> Int? {
   if day < @next_free.size { @next_free[day] } else { none }
 }

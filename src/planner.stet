@@ -17,6 +17,9 @@ pub data Proposal {
   changes: List<Change>,
   // The kinds that have sessions with no date.
   unplaced: Map<Kind, Shortfall>,
+  // How many more sessions a restart would place. It's 0 unless it's certain that no more fit
+  // without one, so that a studio's rule is never lifted just because the search was cut short.
+  gained_by_restart: Size,
   // Used visits whose recovery reaches a protected day, as when the day was protected afterward.
   clashes: List<Visit>,
   // Whether it's certain that no plan places more sessions, or as many with fewer moves.
@@ -71,15 +74,29 @@ pub fn plan(
   }
 
   is_fullest = planned.size == found.ceiling / board.session_worth
+  unplaced = shortfall.find_all(board, proposed, is_fullest)
+  may_gain = is_fullest and not unplaced.is_empty() and board.has_a_wait_running()
   Proposal {
     course: proposed,
     changes: changes.between(course.planned, planned),
-    unplaced: shortfall.find_all(board, proposed, is_fullest),
+    unplaced,
+    gained_by_restart: if may_gain {
+      gain_from_restart(studio, proposed, today, effort)
+    } else {
+      0
+    },
     clashes: course.used.filter(
       visit => rules.spoils_a_protected_day(studio, course, visit, today)
     ),
     is_best: found.score == found.ceiling,
   }
+}
+
+// The course's plan has to be sound. A restart then leaves it sound, so the search loses nothing.
+fn gain_from_restart(studio: Studio, take course: Course, today: Date, effort: Int) -> Size {
+  course.restart(today)
+  found = search.best_order(Board.new(studio, course, today), effort)
+  found.draft.steps.size - course.planned.size
 }
 
 // Plans again after the visits on these dates were missed or called off.

@@ -207,6 +207,10 @@ fn expect_true_statements(world: World, limits: Limits, proposal: Proposal) {
   planned = proposal.course.planned
   expect world.allows(planned)
   if proposal.is_best { expect world.score(planned) == limits.score }
+  if proposal.gained_by_restart > 0 {
+    expect planned.size == limits.score.0
+    expect planned.size + proposal.gained_by_restart <= world.restarted().limits().score.0
+  }
 
   for kind, unplaced in proposal.unplaced {
     placed = planned.count(each => each.kind == kind)

@@ -61,6 +61,11 @@ fn notices(proposal: Proposal) -> Text {
     lines.push("Unplaced: {kind} {sessions}. {explain(unplaced.reason, proposal.course)}")
   }
 
+  if proposal.gained_by_restart > 0 {
+    gained = proposal.gained_by_restart.with_noun("more session", "more sessions")
+    lines.push("A restart would make room for {gained}.")
+  }
+
   for visit in proposal.clashes {
     lines.push("Warning: recovery from the {visit.kind} on {visit.date} reaches a protected day.")
   }
