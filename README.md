@@ -3,11 +3,12 @@
 Lays out a prepaid course of skin treatments with the right gaps between kinds, before the package expires or a big day arrives. After a missed visit it repairs the plan with few moves, and says which sessions no longer fit and why. It's a library, with a small command. NOTES.md has its rules, and the open questions about them.
 
 ## The command
-`stet build` writes it to tmp/main. It saves the plan in the course's file, so start from a copy.
+It saves the plan in the course's file, so start from a copy.
 
+    stet build src/spacing/main.stet -o tmp/spacing
     cp examples/bride.json tmp/bride.json
-    tmp/main examples/studio.json tmp/bride.json --today 2027-01-04
-    tmp/main examples/studio.json tmp/bride.json --today 2027-01-08 --attended 2027-01-04 --missed 2027-01-07
+    tmp/spacing examples/studio.json tmp/bride.json --today 2027-01-04
+    tmp/spacing examples/studio.json tmp/bride.json --today 2027-01-08 --attended 2027-01-04 --missed 2027-01-07
 
 The last line prints:
 
@@ -55,14 +56,14 @@ Both are JSON, and examples/ has one of each. Where a list has days, each is a d
 | `used`, `planned`, `missed`, `restarted_on` | Kept by the command. For a visit on a day that wasn't planned, move it from `planned` to `used` with its real date |
 
 ## The library
-Start at src/planner.stet. The library reads no files and no clock. In a file beside it:
+Start at spacing.stet. The library reads no files and no clock. Add it to your program with `stet add DIR studio/spacing`, where DIR is this folder, and then write:
 
 ```stet
 import time { Date }
-import ./course { Course }
-import ./planner
-import ./report
-import ./studio { Gap, Studio }
+import studio/spacing/course { Course }
+import studio/spacing
+import studio/spacing/report
+import studio/spacing/studio { Gap, Studio }
 
 fn main() {
   today = Date { year: 2027, month: 1, day: 4 }
@@ -73,9 +74,9 @@ fn main() {
   }
 
   bought = Course { bought_on: today, sessions: Map.of_pairs([("laser", 4)]) }
-  var course = planner.plan(studio, bought, today).course
+  var course = spacing.plan(studio, bought, today).course
   course.attend(today, today)  // And course.restart(today), if a maximum gap runs out.
-  repaired = planner.repair(studio, course, [course.planned[0].date], today)
+  repaired = spacing.repair(studio, course, [course.planned[0].date], today)
   Console.print(report.text(repaired))  // Or read its course, changes and unplaced.
 }
 ```
@@ -83,7 +84,7 @@ fn main() {
 The search places as many sessions as it can, and then moves as few as it can. A usual package takes a few milliseconds, and one that's too tight to fit takes up to a few seconds. The work is limited (`effort`), so a tight package may get a plan that's a session short or has a needless move. `is_best` says when that has been ruled out, and the report says when it hasn't.
 
 ## What's proved, checked and tested
-The proofs are about calls that return. They don't show that the search never stops the program, or that it places anything. src/promises.stet has the rules as the claims state them.
+The proofs are about calls that return. They don't show that the search never stops the program, or that it places anything. promises.stet has the rules as the claims state them.
 
 **Proved**
 - In every plan that's returned, the sessions used, planned and unplaced add up to the number bought, for each kind. That the search doesn't plan too many is one of the checks below.
@@ -94,7 +95,7 @@ The proofs are about calls that return. They don't show that the search never st
 - A proposal's `clashes` are just the used visits whose recovery reaches a protected day or the big day, today or later.
 - A dry run writes no file.
 
-**Checked on every call.** It's proved that no plan is returned without passing src/rules.stet, where one that failed would stop the program. It's also proved that a plan passes just when:
+**Checked on every call.** It's proved that no plan is returned without passing rules.stet, where one that failed would stop the program. It's also proved that a plan passes just when:
 - no more sessions are planned than she has left;
 - each planned visit comes after every used visit and every earlier planned one, by at least the minimum gap. Where the studio doesn't list that direction, she has recovered and the opposite direction's minimum is kept;
 - no planned visit is more than a maximum gap after the nearest earlier visit of those two kinds, if that's of the gap's first kind and isn't before a restart;
@@ -104,7 +105,7 @@ The proofs are about calls that return. They don't show that the search never st
 Used visits aren't judged among themselves, and nor is the wait after the last visit that has a date.
 
 **Only tested**
-- That the search's plans pass that check, that the most sessions are placed with the fewest moves, and that `is_best`, `gained_by_restart` and the reasons for unplaced sessions are true. These are compared with a model that tries every day (src/model.tests), on:
+- That the search's plans pass that check, that the most sessions are placed with the fewest moves, and that `is_best`, `gained_by_restart` and the reasons for unplaced sessions are true. These are compared with a model that tries every day (model.tests), on:
   - small random courses, and ones that last far longer than they need;
   - plans and repairs of two to four kinds with three to eight sessions left of each, and gaps of days in place of weeks. Sixty fixed packages have to get the best plan and repair. Random ones, with the search cut short, have to say nothing false;
   - repairs of two kinds at a time, with the sample studio's own gaps.

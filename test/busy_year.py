@@ -5,6 +5,7 @@ import json
 import os
 import random
 import subprocess
+import tempfile
 from datetime import date, timedelta
 
 rng = random.Random(1)
@@ -16,6 +17,9 @@ start, big_day, protected = date(2027, 1, 4), date(2027, 12, 18), date(2027, 9, 
 trip = (date(2027, 6, 1), date(2027, 6, 20))
 bought = 10
 attended, missed = [], []  # What really happened, which the saved course has to match.
+
+scratch = tempfile.TemporaryDirectory()
+os.chdir(scratch.name)
 
 with open("studio.json", "w") as file:
     listed = [{"from": a, "to": b, "min_days": low, "max_days": high} for (a, b), (low, high) in gaps.items()]

@@ -2,7 +2,7 @@
 import server/scenarios {
   CommandResult, check_all_or_nothing, check_concurrent, read_file, run_command, write_file,
 }
-import ./samples
+import /samples
 
 const lasers = `{"bought_on": "2027-01-04", "sessions": {"laser": 3}}`
 

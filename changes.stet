@@ -1,5 +1,7 @@
 // What a client has to be told when one plan replaces another.
 
+pub module
+
 must only panic explicitly
 
 import time { Date }

@@ -1,14 +1,16 @@
 // The library's entry: proposes dates for a course.
 
+pub module
+
 import time { Date }
 import ./board { Board }
 import ./changes { Change }
-import ./course { Course, Visit }
+import ./course { Course, CourseError, Visit }
 import ./promises { has_clear_gaps, has_true_records, is_settled, is_since_restart }
 import ./rules
 import ./search
 import ./shortfall { Shortfall }
-import ./studio { Kind, Studio }
+import ./studio { Kind, Studio, StudioError }
 
 pub data Proposal {
   // The course with its new plan.
@@ -33,7 +35,7 @@ pub fn plan(
   course: Course,
   today: Date,
   effort: Int = search.default_effort,
-) -> Proposal {
+) -> Proposal fails CourseError | StudioError {
   claim if succeeds { rules.is_sound(studio, result.course, today) }
   claim if succeeds { shortfall.adds_up(result.course, result.unplaced) }
   claim if succeeds {
@@ -106,7 +108,7 @@ pub fn repair(
   missed: [Date],
   today: Date,
   effort: Int = search.default_effort,
-) -> Proposal {
+) -> Proposal fails CourseError | StudioError {
   claim if succeeds { rules.is_sound(studio, result.course, today) }
   claim if succeeds { shortfall.adds_up(result.course, result.unplaced) }
   claim if succeeds { missed.all(date => result.course.missed.has(date)) }

@@ -13,7 +13,7 @@ test "a repair shows what's used, kept, new, dropped and unplaced" {
     ],
   }
 
-  proposal = planner.repair(seoul_studio(), course, [date("2027-01-25")], date("2027-01-26"))
+  proposal = spacing.repair(seoul_studio(), course, [date("2027-01-25")], date("2027-01-26"))
   expect text(proposal) == """
     2027-01-04 mon  laser   1 of 3  used
     2027-01-26 tue  facial  1 of 2  new
@@ -32,18 +32,18 @@ test "a repair shows what's used, kept, new, dropped and unplaced" {
 
 test "a moved visit shows its old date" {
   course = Course { ..course_of([("peel", 1)]), planned: [visit("peel", "2027-01-10")] }
-  expect text(planner.plan(seoul_studio(), course, date("2027-01-09")))
+  expect text(spacing.plan(seoul_studio(), course, date("2027-01-09")))
     .starts_with("2027-01-09 sat  peel  1 of 1  moved from 2027-01-10\n")
 }
 
 test "several sessions that wait for a restart are named together" {
   course = Course { ..course_of([("laser", 4)]), used: [visit("laser", "2027-01-04")] }
-  expect text(planner.plan(seoul_studio(), course, date("2027-03-02")))
+  expect text(spacing.plan(seoul_studio(), course, date("2027-03-02")))
     .contains("Unplaced: laser 2 to 4 of 4. The maximum gap after the laser on 2027-01-04 can't")
 }
 
 test "a plan that may not be the best says so" {
-  proposal = planner.plan(seoul_studio(), course_of([("peel", 1)]), date("2027-01-04"))
+  proposal = spacing.plan(seoul_studio(), course_of([("peel", 1)]), date("2027-01-04"))
   expect not text(proposal).contains("not every order")
   expect text(Proposal { ..proposal, is_best: false }).contains("not every order")
 }
@@ -60,7 +60,7 @@ test "a day that's protected too late to avoid gets a warning, until it has pass
   course =
     each(Course { ..treated, protected: [span(day)] }, Course { ..treated, big_day: date(day) })
   warning = "Warning: recovery from the laser on 2027-01-04 reaches a protected day."
-  expect text(planner.plan(seoul_studio(), course, date(today))).contains(warning) == is_warned
+  expect text(spacing.plan(seoul_studio(), course, date(today))).contains(warning) == is_warned
 }
 
 test "each reason is explained in its own words" {
@@ -84,14 +84,14 @@ test "sessions that are crowded out by two maximum gaps are told that a restart 
     trips: [span("2027-01-20..2027-02-14")],
   }
 
-  expect text(planner.plan(seoul_studio(), course, today)).ends_with("""
+  expect text(spacing.plan(seoul_studio(), course, today)).ends_with("""
     Unplaced: booster 2 to 4 of 4. It could only take the place of another session.
     A restart would make room for 3 more sessions.
 
     """)
 
   course.restart(today)
-  expect planner.plan(seoul_studio(), course, today).unplaced.is_empty()
+  expect spacing.plan(seoul_studio(), course, today).unplaced.is_empty()
 }
 
 test "the report says how many sessions a restart would save, just when the model finds any" {
@@ -99,7 +99,7 @@ test "the report says how many sessions a restart would save, just when the mode
   for seed in 0..1_000 {
     world = model.random_world(seed)
     saved = world.restarted().limits().score.0 - world.limits().score.0
-    advice = text(planner.plan(world.studio, world.course, world.today))
+    advice = text(spacing.plan(world.studio, world.course, world.today))
       .lines()
       .first_where(line => line.starts_with("A restart"))
     expect advice.map(line => line.contains(" {saved} more "))

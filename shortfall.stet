@@ -1,5 +1,7 @@
 // Says which sessions don't fit, and why.
 
+pub module
+
 import ./board { Board, Series }
 import ./course { Course, Visit, count_of }
 import ./outlook { Outlook }
@@ -21,7 +23,7 @@ pub type Reason =
   | not_found
 
 // `is_fullest` says whether the course's plan is known to place as many sessions as any could.
-pub fn find_all(board: Board, course: Course, is_fullest: Bool) -> Map<Kind, Shortfall> {
+internal fn find_all(board: Board, course: Course, is_fullest: Bool) -> Map<Kind, Shortfall> {
   claim adds_up(course, result)
 
   var shortfalls = Map<Kind, Shortfall>()

@@ -5,8 +5,8 @@ import ./calendar { Span }
 import ./course { Course, Visit }
 import ./studio { Studio }
 
-pub const studio_json: [u8] = embed "../examples/studio.json"
-pub const bride_json: [u8] = embed "../examples/bride.json"
+pub const studio_json: [u8] = embed "examples/studio.json"
+pub const bride_json: [u8] = embed "examples/bride.json"
 
 pub fn date(text: Str) -> Date { Date.read(text) else panic("that's a date") }
 

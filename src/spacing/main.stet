@@ -4,13 +4,13 @@
 import cli
 import io
 import json
+import spacing { Proposal }
 import system
 import time { Date }
 import zone
-import ./course { Course }
-import ./planner { Proposal }
-import ./report
-import ./studio { Studio }
+import spacing/course { Course }
+import spacing/report
+import spacing/studio { Studio }
 
 // Plans a course of treatments or repairs its plan, and saves the plan in the course's file.
 data Options {
@@ -66,7 +66,7 @@ fn propose(options: Options, studio: Studio, course_json: [u8], today: Date) -> 
 
   for date in options.attended { course.attend(date, today) }
   if options.restart { course.restart(today) }
-  planner.repair(studio, course, options.missed, today)
+  spacing.repair(studio, course, options.missed, today)
 }
 
 fn report_error(exit_code: u8, message: Str) -> u8 {

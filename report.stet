@@ -1,11 +1,13 @@
 // A proposal as text for the front desk.
 
+pub module
+
 import unicode
 import ./calendar { weekday_of }
 import ./changes { Change }
 import ./course { Course, Visit, count_of }
-import ./planner { Proposal }
 import ./shortfall { Reason, Shortfall }
+import ./spacing { Proposal }
 
 pub fn text(proposal: Proposal) -> Text {
   sections = [schedule(proposal), totals(proposal.course), notices(proposal)]

@@ -1,5 +1,7 @@
 // Dates as the studio and its clients give them.
 
+pub module
+
 must only panic explicitly
 
 import json { Json }

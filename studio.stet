@@ -1,5 +1,7 @@
 // What the studio supplies: its treatments, the gaps between them, and when it's closed.
 
+pub module
+
 must only panic explicitly
 
 import json { Json }
@@ -58,13 +60,13 @@ pub fn Studio.is_open(self, date: Date) -> Bool {
   not @closed_weekdays.has(weekday_of(date)) and not @closed.any(span => span.has(date))
 }
 
-pub fn Studio.recovery(self, kind: Str) -> Days {
+internal fn Studio.recovery(self, kind: Str) -> Days {
   @recovery_days.get(kind) else panic("kinds are validated before they're looked up")
 }
 
 // Where the studio lists no gap in this direction, the client has to have recovered, and the
 // minimum for the other direction applies too, so that swapping two visits can't get around it.
-pub fn Studio.min_gap(self, from: Str, to: Str) -> Int {
+internal fn Studio.min_gap(self, from: Str, to: Str) -> Int {
   if @listed_gap(from, to) is some(gap) { return gap.min_days }
   recovered = @recovery(from) + 1
   if @listed_gap(to, from) is some(opposite) {

@@ -1,12 +1,14 @@
 // A client's package: what she bought, when she can't come, and where each session stands.
 
+pub module
+
 must only panic explicitly
 
 import json { Json }
 import time { Date }
 import ./calendar { Span }
 import ./promises { has_true_records, is_restart_made, is_settled, is_since_restart }
-import ./studio { Kind, Studio }
+import ./studio { Kind, Studio, StudioError }
 
 pub data Visit { date: Date, kind: Kind }
 
@@ -152,7 +154,7 @@ fn Course.restart_day(self, today: Date) -> Date {
 
 // Refuses a course that can't be planned safely from today. A past visit that's still only planned
 // isn't taken as missed: if she did have it, the next one could be booked too soon after.
-pub fn Course.validate(self, studio: Studio, today: Date) {
+pub fn Course.validate(self, studio: Studio, today: Date) fails CourseError | StudioError {
   claim succeeds == (has_true_records(studio, self, today) and is_settled(@planned, @missed, today))
 
   for kind, _ in @sessions { studio.validate_kind(kind) }
