@@ -133,6 +133,11 @@ pub fn repair(
     }
   }
 
+  // As in a plan, no restart lifts the maximum gap after a visit that's still to come.
+  claim if succeeds {
+    every visit in result.course.planned { is_since_restart(result.course, visit) }
+  }
+
   // It gives the same warnings as a plan.
   claim if succeeds {
     every visit: Visit {
