@@ -3,11 +3,13 @@
 ## Open questions
 - **Which pairs does a maximum gap bind?** It can't be every pair, or six lasers could never be both 21 days apart and within 42 of each other. So a minimum holds between every pair, and a maximum from A to B holds from an A to a later B with no other A or B between them. It doesn't demand that a B follows.
 - **What if a missed visit lets a maximum gap run out?** The planner never waives a studio's rule by itself. It leaves those sessions unplaced and says why, and the studio can then restart the course.
+- **Should a restart lift just the gaps that have run out?** It lifts every one that's running. After a restart for her lasers, a missed booster can be repaired to 42 days after the last one, where the maximum is 35, and the report doesn't say so. The alternative is to restart one kind at a time.
+- **Should the desk be warned of used visits that were too close?** Two lasers that are entered by hand two days apart are taken as facts, with no word. The alternative is a warning, like the one for a protected day.
 - **Is one more session worth any number of moves?** We assume so, since it's paid for. All kinds of session count the same.
 
 ## Rules that must always hold
 1. No two of my treatments are closer than the studio's minimum gap, even with other visits between them.
-2. I'm never planned to wait longer than the studio's maximum gap.
+2. I'm never planned to wait longer than the studio's maximum gap, unless the studio has lifted it by a restart.
 3. I'm never being treated or still recovering on a date that I've protected, or on my big day.
 4. I'm only booked on a day when I can come: the studio is open, I'm not away, my package is valid, and my big day is still ahead.
 5. My sessions used, planned and unplaced always add up to the number that I bought.

@@ -81,7 +81,7 @@ fn main() {
 }
 ```
 
-The search places as many sessions as it can, and then moves as few as it can. A usual package takes a few milliseconds, and one that's too tight to fit takes up to a few seconds. The work is limited (`effort`), so a tight package may get a plan that's a session short or has a needless move. `is_best` says when that has been ruled out, and the report says when it hasn't.
+The search places as many sessions as it can, and then moves as few as it can. A usual package takes a few milliseconds, and one that's too tight to fit takes up to a few seconds. The work is limited (`effort`), so a tight package may get a plan that's a session short or has a needless move. `is_best` says when that has been ruled out, and the report says when it hasn't. Working out what a restart would gain takes a second search, with the same effort. Memory grows with the sessions times the days up to the last date that's named, within the package's validity.
 
 ## What's proved, checked and tested
 The proofs are about calls that return. They don't show that the search never stops the program, or that it places anything. promises.stet has the rules as the claims state them.
@@ -106,7 +106,7 @@ Used visits aren't judged among themselves, and nor is the wait after the last v
 
 **Only tested**
 - That the search's plans pass that check, that the most sessions are placed with the fewest moves, and that `is_best`, `gained_by_restart` and the reasons for unplaced sessions are true. These are compared with a model that tries every day (model.tests), on:
-  - small random courses, and ones that last far longer than they need;
+  - small random courses, and ones that last far longer than they need. Only on small ones is it tested that no gain from a restart is overlooked;
   - plans and repairs of two to four kinds with three to eight sessions left of each, and gaps of days in place of weeks. Sixty fixed packages have to get the best plan and repair. Random ones, with the search cut short, have to say nothing false;
   - repairs of two kinds at a time, with the sample studio's own gaps.
-- The list of changes, the report and the rest of the command: what it reads and saves, two runs at once and a crash during a save. test/busy_year.py runs the built program through 60 sessions and 8 missed visits.
+- The list of changes, the report and the rest of the command: what it reads and saves, two runs at once and a crash during a save. test/busy_year.py runs the built program through 60 sessions and 8 missed visits, and test/as_a_library.sh runs the example above in a new program.
