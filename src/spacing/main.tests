@@ -142,3 +142,44 @@ test "two desks that change one course act as if they took turns" with scenarios
 test "whatever fails, the file holds the old course or the new one" with scenarios {
   with_tool(() => check_all_or_nothing("studio course --today 2027-01-04"))
 }
+
+// Her lasers are overdue, and she has missed a booster that isn't.
+const overdue_lasers = """
+  \{
+    "bought_on": "2027-01-04",
+    "sessions": \{"laser": 3, "booster": 2},
+    "trips": ["2027-03-20..2027-03-28"],
+    "used": [\{"date": "2027-01-04", "kind": "laser"}, \{"date": "2027-02-15", "kind": "booster"}],
+    "planned": [
+      \{"date": "2027-03-08", "kind": "booster"},
+      \{"date": "2027-03-15", "kind": "laser"},
+      \{"date": "2027-04-05", "kind": "laser"}
+    ]
+  }
+  """
+
+const after_the_miss = "--today 2027-03-09 --missed 2027-03-08"
+
+test "a new or a saved restart is followed by a line for each wait past a maximum" with scenarios {
+  with_tool(() => {
+    (saved, option) = each(("", " --restart"), (`"restarted_on": "2027-03-02", `, ""))
+    write_file("course", overdue_lasers.replace(`"used"`, saved + `"used"`))
+    expect spacing(after_the_miss + option) == CommandResult {
+      stdout: """
+        2027-01-04 mon  laser    1 of 3  used
+        2027-02-15 mon  booster  1 of 2  used
+        2027-03-15 mon  laser    2 of 3  planned
+        2027-03-29 mon  booster  2 of 2  moved from 2027-03-08
+        2027-04-05 mon  laser    3 of 3  planned
+
+                 bought  used  planned  unplaced
+        laser         3     1        2         0
+        booster       2     1        1         0
+
+        Past the maximum: the laser on 2027-03-15 is 70 days after the laser on 2027-01-04, where the maximum is 45.
+        Past the maximum: the booster on 2027-03-29 is 42 days after the booster on 2027-02-15, where the maximum is 35.
+
+        """,
+    }
+  })
+}
