@@ -281,6 +281,27 @@ pub fn World.waits_after(self, used: Visit, kind: Str) -> Bool {
   latest.has(used) and @last_day(latest, gap) is not none
 }
 
+// Two visits, and the studio's limit on the days between them.
+pub data Pair { earlier: Visit, later: Visit, limit: Int }
+
+pub fn Pair.days(self) -> Int { number_of(@later.date) - number_of(@earlier.date) }
+
+// Every wait in this plan that's longer than a maximum gap, whatever has been restarted.
+pub fn World.long_waits(self, planned: [Visit]) -> List<Pair> {
+  var pairs = List<Pair>()
+  for at, later in planned {
+    latest = latest_of(@course.used + planned[..at])
+    for earlier in latest.sorted_by(visit => visit.date) {
+      limit = @listed(earlier.kind, later.kind)?.max_days else continue
+      is_ended = latest.any(visit => visit.kind == later.kind and visit.date > earlier.date)
+      pair = Pair { earlier, later, limit }
+      if pair.days() > limit and not is_ended { pairs.push_unique(pair) }
+    }
+  }
+
+  pairs
+}
+
 // A long series has too many plans to list. But only the latest visit of each kind bears on what
 // may follow, so plans that end alike go forward together, a day at a time.
 data Ending { latest: List<Visit>, outcomes: Outcomes }

@@ -1,4 +1,4 @@
-import ./model
+import ./model { Pair }
 import ./samples { course_of, date, seoul_studio, span, visit }
 
 test "a repair shows what's used, kept, new, dropped and unplaced" {
@@ -108,4 +108,31 @@ test "the report says how many sessions a restart would save, just when the mode
   }
 
   expect helped > 50
+}
+
+fn lines_of(proposal: Proposal, start: Str) -> List<Text> {
+  text(proposal).lines().filter(line => line.starts_with(start)).map(line => copy line)
+}
+
+fn Pair.in_words(self) -> Text {
+  days = if @days() == 1 { "1 day" } else { "{@days()} days" }
+  "the {@later.kind} on {@later.date} is {days} after the {@earlier.kind} on {@earlier.date}"
+}
+
+test "the report has just the waits past a maximum that the model finds, in order" {
+  var several = 0
+  for seed in 0..1_000 {
+    drawn = model.random_world(seed)
+    for world in [drawn, drawn.restarted()] {
+      proposal = spacing.plan(world.studio, world.course, world.today)
+      waits = world.long_waits(proposal.course.planned)
+      expect lines_of(proposal, "Past") == waits.map(wait => {
+        "Past the maximum: {wait.in_words()}, where the maximum is {wait.limit}."
+      })
+
+      if waits.size > 1 { several += 1 }
+    }
+  }
+
+  expect several > 20
 }
