@@ -3,6 +3,7 @@
 pub module
 
 import unicode
+import ./breaches { Breach }
 import ./calendar { weekday_of }
 import ./changes { Change }
 import ./course { Course, Visit, count_of }
@@ -68,6 +69,10 @@ fn notices(proposal: Proposal) -> Text {
     lines.push("A restart would make room for {gained}.")
   }
 
+  for breach in proposal.past_maximum {
+    lines.push("Past the maximum: {distance(breach)}, where the maximum is {breach.limit}.")
+  }
+
   for visit in proposal.clashes {
     lines.push("Warning: recovery from the {visit.kind} on {visit.date} reaches a protected day.")
   }
@@ -78,6 +83,12 @@ fn notices(proposal: Proposal) -> Text {
 
   // A table of one column makes the kinds' names safe to print.
   unicode.format_table(lines.map(line => List.filled(1, line)), [])
+}
+
+fn distance(breach: Breach) -> Text {
+  Breach { earlier, later, .. } = breach
+  days = if breach.days == 1 { "1 day" } else { "{breach.days} days" }
+  "the {later.kind} on {later.date} is {days} after the {earlier.kind} on {earlier.date}"
 }
 
 fn last_sessions(count: Size, bought: Size) -> Text {

@@ -121,7 +121,7 @@ fn Pair.in_words(self) -> Text {
 
 test "the report has just the waits past a maximum that the model finds, in order" {
   var several = 0
-  for seed in 0..1_000 {
+  for seed in 0..2_000 {
     drawn = model.random_world(seed)
     for world in [drawn, drawn.restarted()] {
       proposal = spacing.plan(world.studio, world.course, world.today)

@@ -170,7 +170,7 @@ fn is_too_far(studio: Studio, earlier: Visit, later: Visit) -> Bool {
   studio.gaps.any(gap => gap.max_days is some(most) and days > most and joins(gap, earlier, later))
 }
 
-fn is_either_kind_between(visits: [Visit], earlier: Visit, later: Visit) -> Bool {
+pub fn is_either_kind_between(visits: [Visit], earlier: Visit, later: Visit) -> Bool {
   visits.any(visit => {
     earlier.date < visit.date < later.date
       and (visit.kind == earlier.kind or visit.kind == later.kind)

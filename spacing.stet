@@ -4,6 +4,7 @@ pub module
 
 import time { Date }
 import ./board { Board }
+import ./breaches { Breach }
 import ./changes { Change }
 import ./course { Course, CourseError, Visit }
 import ./promises { has_clear_gaps, has_true_records, is_settled, is_since_restart }
@@ -22,6 +23,9 @@ pub data Proposal {
   // How many more sessions a restart would place. It's 0 unless it's certain that no more fit
   // without one, so that a studio's rule is never lifted just because the search was cut short.
   gained_by_restart: Size,
+  // The planned waits that are longer than a maximum gap, which only a restart allows. They're in
+  // order of the later visit's date, and then the earlier's.
+  past_maximum: List<Breach>,
   // Used visits whose recovery reaches a protected day, as when the day was protected afterward.
   clashes: List<Visit>,
   // Whether it's certain that no plan places more sessions, or as many with fewer moves.
@@ -87,6 +91,7 @@ pub fn plan(
     } else {
       0
     },
+    past_maximum: breaches.past_maximum(studio, proposed),
     clashes: course.used.filter(
       visit => rules.spoils_a_protected_day(studio, course, visit, today)
     ),
