@@ -2,7 +2,8 @@
 import server/scenarios {
   CommandResult, check_all_or_nothing, check_concurrent, read_file, run_command, write_file,
 }
-import /samples
+import json
+import /samples { date }
 
 const lasers = `{"bought_on": "2027-01-04", "sessions": {"laser": 3}}`
 
@@ -181,5 +182,31 @@ test "a new or a saved restart is followed by a line for each wait past a maximu
 
         """,
     }
+  })
+}
+
+fn long_waits(run: CommandResult) -> List<Text> {
+  run.stdout.lines().filter(line => line.starts_with("Past the maximum")).map(line => copy line)
+}
+
+fn saved_course() -> Course {
+  json.decode_strict<Course>(read_file("course") else panic("it was saved"))
+}
+
+test "a restart of her lasers leaves the booster's maximum in force" with scenarios {
+  with_tool(() => {
+    write_file("course", overdue_lasers)
+    restarted = spacing("{after_the_miss} --restart-kind laser")
+    expect restarted.exit_code == 0 and restarted.stdout.count("moved from") == 2
+
+    planned = saved_course().planned
+    expect planned.any(visit => visit.kind == "booster" and visit.date <= date("2027-03-19"))
+    second = planned.first_where(visit => visit.kind == "laser") else panic("they're all placed")
+    expect long_waits(restarted).size == 1
+    expect long_waits(restarted)[0].starts_with("Past the maximum: the laser on {second.date} is")
+
+    again = spacing("--today 2027-03-09")
+    expect saved_course().planned == planned
+    expect long_waits(again) == long_waits(restarted)
   })
 }
