@@ -3,6 +3,8 @@ import server/scenarios {
   CommandResult, check_all_or_nothing, check_concurrent, read_file, run_command, write_file,
 }
 import json
+import random
+import /model
 import /samples { date }
 
 const lasers = `{"bought_on": "2027-01-04", "sessions": {"laser": 3}}`
@@ -208,5 +210,27 @@ test "a restart of her lasers leaves the booster's maximum in force" with scenar
     again = spacing("--today 2027-03-09")
     expect saved_course().planned == planned
     expect long_waits(again) == long_waits(restarted)
+  })
+}
+
+test "whichever kinds are restarted, no wait from another passes its maximum" with scenarios {
+  with_tool(() => {
+    var lifted = 0
+    for seed in 0..150 {
+      var world = model.random_world(seed), rng = random.new(seed), restarted = List<Text>()
+      world.course.restarted_on = none
+      write_file("studio", json.encode(world.studio))
+      write_file("course", json.encode(world.course))
+      for kind in rng.sample(world.course.sessions.keys(), 2) {
+        restarted.push(kind)
+        expect spacing("--today {world.today} --restart-kind {kind}").stderr == ""
+        for wait in world.long_waits(saved_course().planned) {
+          expect restarted.has(wait.earlier.kind) and world.course.used.has(wait.earlier)
+          lifted += 1
+        }
+      }
+    }
+
+    expect lifted > 10
   })
 }
