@@ -7,7 +7,7 @@ must only panic explicitly
 import json { Json }
 import time { Date }
 import ./calendar { Span }
-import ./promises { has_true_records, is_restart_made, is_settled, is_since_restart }
+import ./promises { are_restarts_made, has_true_records, is_made_by, is_settled, is_since_restart }
 import ./studio { Kind, Studio, StudioError }
 
 pub data Visit { date: Date, kind: Kind }
@@ -28,11 +28,18 @@ pub data Course {
   missed: List<Date> = [],
   // A maximum gap doesn't count from a visit before this day.
   restarted_on: Date? = none,
+  // Nor does it count from a visit of one of these kinds before that kind's day.
+  restarted_kinds: Map<Kind, Date> = Map(),
 }
 
 pub Course is Json { is_saved = true }
 
-pub type CourseError = no_visit(Date) | in_future(Date) | unsettled(Visit) | overdrawn(Kind)
+pub type CourseError =
+  | no_visit(Date)
+  | in_future(Date)
+  | unsettled(Visit)
+  | overdrawn(Kind)
+  | not_in_package(Kind)
 
 pub CourseError is Shown {
   fn text(self) -> Text {
@@ -41,6 +48,7 @@ pub CourseError is Shown {
       :in_future(date) => "{date} is still to come, so nothing can have happened on it"
       :unsettled(visit) => "say whether the {visit.kind} on {visit.date} was attended or missed"
       :overdrawn(kind) => "more {kind} sessions are used or planned than were bought"
+      :not_in_package(kind) => "the package has no treatment called {kind}"
     }
   }
 }
@@ -72,6 +80,7 @@ pub fn Course.tally(self, kind: Str) -> Tally fails CourseError {
 // Whether a maximum gap counts from this visit.
 pub fn Course.starts_a_wait(self, visit: Visit) -> Bool {
   visit.date >= (@restarted_on else visit.date)
+    and visit.date >= (@restarted_kinds.get(visit.kind) else visit.date)
 }
 
 // The date of the used visit from which the maximum gap between these two kinds is now running.
@@ -140,16 +149,37 @@ pub fn Course.restart(edit self, today: Date) {
     }
   }
 
-  // The course can be planned straight away, and `plan` claims that later waits count again.
-  claim is_restart_made(self, today)
+  // It undoes no other restart.
+  claim every visit in @used {
+    is_since_restart(old self, visit) or not is_since_restart(self, visit)
+  }
 
-  @restarted_on = @restart_day(today)
+  // The course can be planned straight away, and `plan` claims that later waits count again.
+  claim if @used.all(visit => visit.date <= today) {
+    is_made_by(self, @restarted_on else today, today)
+  }
+
+  @restarted_on = next_restart(@used, @restarted_on, today)
+}
+
+// Lifts just the maximum gaps that run from the visits of this kind that she has had, to any kind.
+pub fn Course.restart_kind(edit self, kind: Str, today: Date) fails CourseError {
+  if not @sessions.has(kind) { fail :not_in_package(kind) }
+  visits = @used.filter(visit => visit.kind == kind)
+  if visits.is_empty() { return }  // A date would lift the gap after a visit that's entered late.
+  @restarted_kinds[kind] = next_restart(visits, @restarted_kinds.get(kind), today)
+}
+
+// A restart that's backdated mustn't bring back a gap that the last one lifted.
+fn next_restart(visits: [Visit], last: Date?, today: Date) -> Date {
+  if last is some(date) and visits.any(visit => today < visit.date < date) { return date }
+  restart_day(visits, today)
 }
 
 // There's one session a day, so if she's had today's, the course goes on from tomorrow. The last
 // day of the calendar has no tomorrow, and so no wait to lift.
-fn Course.restart_day(self, today: Date) -> Date {
-  if @used.any(visit => visit.date == today) { today.plus_days(1) else today } else { today }
+fn restart_day(visits: [Visit], today: Date) -> Date {
+  if visits.any(visit => visit.date == today) { today.plus_days(1) else today } else { today }
 }
 
 // Refuses a course that can't be planned safely from today. A past visit that's still only planned
@@ -168,11 +198,15 @@ pub fn Course.validate(self, studio: Studio, today: Date) fails CourseError | St
     if visit.date > today { fail CourseError.in_future(visit.date) }
   }
 
-  @validate_restart(today)
+  @validate_restarts(today)
 }
 
-fn Course.validate_restart(self, today: Date) fails CourseError {
-  claim succeeds == is_restart_made(self, today)
+fn Course.validate_restarts(self, today: Date) fails CourseError {
+  claim succeeds == are_restarts_made(self, today)
 
-  if @restarted_on is some(date) and date > @restart_day(today) { fail CourseError.in_future(date) }
+  latest = restart_day(@used, today)
+  if @restarted_on is some(date) and date > latest { fail CourseError.in_future(date) }
+  for _, date in @restarted_kinds {
+    if date > latest { fail CourseError.in_future(date) }
+  }
 }

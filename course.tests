@@ -81,3 +81,40 @@ test "a restart before today's visit doesn't lift the wait after it" {
   course.attend(today, today)
   expect course.waiting_since("laser", "laser") == today
 }
+
+test "a kind's restart lifts the waits from that kind to any, and none to it" {
+  used = [visit("laser", "2027-01-04"), visit("facial", "2027-01-04")]
+  var course = Course { ..course_of([("laser", 3), ("facial", 2)]), used }
+  today = date(each("2027-01-04", "2027-01-20"))
+  course.restart_kind("laser", today)
+  course.validate(seoul_studio(), today)
+
+  to = each("laser", "facial")
+  expect course.waiting_since("laser", to) is none
+  expect course.waiting_since("facial", to) == used[1].date
+}
+
+test "a kind with no used visit has nothing to lift" {
+  var course = booked_course()
+  course.restart_kind("laser", date("2027-01-05"))
+  expect course == booked_course()
+}
+
+test "a kind's restart that's recorded for a later day is refused" {
+  var course = Course { ..course_of([("laser", 3)]), used: [visit("laser", "2027-01-04")] }
+  course.restart_kind("laser", date("2027-01-06"))
+  expect course.validate(seoul_studio(), date("2027-01-05")) fails CourseError.in_future(_)
+}
+
+test "no restart undoes another, even if it's backdated" {
+  var course = Course { ..course_of([("laser", 3)]), used: [visit("laser", "2027-02-01")] }
+  for today in ["2027-02-01", each("2027-01-31", "2027-02-01", "2027-02-02")] {
+    if each(true, false) {
+      course.restart(date(today))
+    } else {
+      course.restart_kind("laser", date(today))
+    }
+
+    expect course.waiting_since("laser", "laser") is none
+  }
+}

@@ -39,7 +39,19 @@ pub fn random_world(seed: Int) -> World {
     course.sessions[kind] = used + rng.below(3)
   }
 
-  World { studio: random_studio(edit rng), course, today: day(today) }
+  var world = World { studio: random_studio(edit rng), course, today: day(today) }
+  world.restart_some_kinds(seed)
+  world
+}
+
+// Some kinds were restarted a while ago, perhaps before a visit that she's had since.
+pub fn World.restart_some_kinds(edit self, seed: Int) {
+  var rng = random.stream(seed, 3)
+  for kind in @course.sessions.keys() {
+    if rng.chance(0.15) {
+      @course.restarted_kinds[kind] = day(number_of(@today) - rng.below(4))
+    }
+  }
 }
 
 fn random_studio(edit rng: random.Rng) -> Studio {
@@ -215,11 +227,15 @@ fn World.keeps_gaps(self, before: [Visit], visit: Visit) -> Bool {
       other.date > earlier.date and (other.kind == gap.from or other.kind == gap.to)
     })
 
-    is_forgiven = @course.restarted_on is some(restart) and earlier.date < restart
-    if is_nearest and not is_forgiven and days > (gap.max_days else days) { return false }
+    if is_nearest and not @is_forgiven(earlier) and days > (gap.max_days else days) { return false }
   }
 
   true
+}
+
+fn World.is_forgiven(self, earlier: Visit) -> Bool {
+  restarts = [@course.restarted_on, @course.restarted_kinds.get(earlier.kind)]
+  restarts.any(restart => restart is some(date) and earlier.date < date)
 }
 
 pub fn World.allows(self, planned: [Visit]) -> Bool {
@@ -272,6 +288,15 @@ pub fn World.most_alone(self, kind: Str, bound_by: [Text]) -> Int {
 pub fn World.restarted(self) -> World {
   days_after = @course.used.map(visit => day(number_of(visit.date) + 1))
   World { ..self, course: Course { ..@course, restarted_on: days_after.max() } }
+}
+
+// From now on, no maximum gap runs from a used visit of this kind.
+pub fn World.forgive(edit self, kind: Str) {
+  for visit in @course.used.sorted_by(visit => visit.date) {
+    if visit.kind == kind {
+      @course.restarted_kinds[kind] = day(number_of(visit.date) + 1)
+    }
+  }
 }
 
 // Whether a maximum gap is running from this used visit to the next one of a kind.
@@ -380,7 +405,7 @@ fn World.last_day(self, latest: [Visit], gap: Gap) -> Int? {
   most = try gap.max_days
   earlier = try latest.first_where(visit => visit.kind == gap.from)
   if latest.any(visit => visit.kind == gap.to and visit.date > earlier.date) { return none }
-  if @course.restarted_on is some(restart) and earlier.date < restart { return none }
+  if @is_forgiven(earlier) { return none }
   number_of(earlier.date) + most
 }
 

@@ -55,7 +55,8 @@ pub spec fn has_no_long_wait(gaps: [Gap], course: Course) -> Bool {
 }
 
 pub spec fn is_since_restart(course: Course, visit: Visit) -> Bool {
-  course.restarted_on is none or course.restarted_on is some(restart) and restart <= visit.date
+  not (course.restarted_on is some(restart) and visit.date < restart)
+    and not (course.restarted_kinds.get(visit.kind) is some(own) and visit.date < own)
 }
 
 spec fn are_nearest(visits: [Visit], earlier: Visit, later: Visit) -> Bool {
@@ -143,12 +144,17 @@ pub spec fn has_true_records(studio: Studio, course: Course, today: Date) -> Boo
   (every kind, _ in course.sessions { studio.recovery_days.has(kind) })
     and (every visit in course.planned { is_covered(course, visit.kind) })
     and (every visit in course.used { is_covered(course, visit.kind) and visit.date <= today })
-    and is_restart_made(course, today)
+    and are_restarts_made(course, today)
+}
+
+pub spec fn are_restarts_made(course: Course, today: Date) -> Bool {
+  is_made_by(course, course.restarted_on else today, today)
+    and every _, restart in course.restarted_kinds { is_made_by(course, restart, today) }
 }
 
 // A restart is only dated tomorrow if it was made after today's visit.
-pub spec fn is_restart_made(course: Course, today: Date) -> Bool {
-  days_ahead = days_between(today, course.restarted_on else today)
+pub spec fn is_made_by(course: Course, restart: Date, today: Date) -> Bool {
+  days_ahead = days_between(today, restart)
   days_ahead <= 0 or (days_ahead == 1 and course.used.any(visit => visit.date == today))
 }
 

@@ -265,7 +265,8 @@ test "a long series gets the model's most sessions and fewest moves" {
 
 test "a search of a long series that's cut short says only what the model agrees with" (seed: u32) {
   set_time_limit(120s)
-  world = after_a_miss(model.long_world(seed), seed)
+  var world = after_a_miss(model.long_world(seed), seed)
+  world.restart_some_kinds(seed)
   limits = world.limits()
   for effort in [0, little_effort] {
     expect_true_statements(world, limits, world.proposal(effort))

@@ -1,4 +1,5 @@
-// spacing STUDIO COURSE [--attended DATE]... [--missed DATE]... [--restart]
+// spacing STUDIO COURSE [--attended DATE]... [--missed DATE]... [--restart] [--restart-kind
+// KIND]...
 //
 // Records what has happened, plans the rest of the course, saves it and prints it.
 import cli
@@ -14,13 +15,14 @@ import spacing/studio { Studio }
 
 // Plans a course of treatments or repairs its plan, and saves the plan in the course's file.
 data Options {
-  studio: cli.File,      // the studio's treatments, gaps and closing days, as JSON
-  course: cli.File,      // the client's package, trips and important dates, as JSON
-  attended: List<Date>,  // she came to the visit on this date
-  missed: List<Date>,    // she missed the visit on this date, or can't come to it
-  restart: Bool,         // stop counting maximum gaps from the visits that she's had
-  today: Date?,          // plan from this date, in place of the clock's
-  dry_run: Bool,         // print the plan without saving it
+  studio: cli.File,          // the studio's treatments, gaps and closing days, as JSON
+  course: cli.File,          // the client's package, trips and important dates, as JSON
+  attended: List<Date>,      // she came to the visit on this date
+  missed: List<Date>,        // she missed the visit on this date, or can't come to it
+  restart: Bool,             // stop counting maximum gaps from the visits that she's had
+  restart_kind: List<Text>,  // the same, for just her visits of this kind
+  today: Date?,              // plan from this date, in place of the clock's
+  dry_run: Bool,             // print the plan without saving it
 }
 
 Options is cli.Cli {
@@ -28,6 +30,7 @@ Options is cli.Cli {
   course as "COURSE",
   attended as "--attended DATE",
   missed as "--missed DATE",
+  restart_kind as "--restart-kind KIND",
   today as "--today DATE"
 }
 
@@ -66,6 +69,7 @@ fn propose(options: Options, studio: Studio, course_json: [u8], today: Date) -> 
 
   for date in options.attended { course.attend(date, today) }
   if options.restart { course.restart(today) }
+  for kind in options.restart_kind { course.restart_kind(kind, today) }
   spacing.repair(studio, course, options.missed, today)
 }
 

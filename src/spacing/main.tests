@@ -5,7 +5,7 @@ import server/scenarios {
 import json
 import random
 import /model
-import /samples { date }
+import /samples { course_of, date, visit }
 
 const lasers = `{"bought_on": "2027-01-04", "sessions": {"laser": 3}}`
 
@@ -213,21 +213,89 @@ test "a restart of her lasers leaves the booster's maximum in force" with scenar
   })
 }
 
+fn edit_course(before: Str, after: Str) {
+  saved = read_file("course") else panic("it was saved")
+  expect saved.contains(before)
+  write_file("course", saved.replace(before, after))
+}
+
+test "a kind's restart still counts after another kind's" with scenarios {
+  with_tool(() => {
+    write_file("course", overdue_lasers)
+    first = spacing("{after_the_miss} --restart-kind booster")
+    expect first.exit_code == 1 and long_waits(first).is_empty()
+    expect first.stdout.contains("laser 2 to 3 of 3. The maximum gap after the laser on 2027-01-04")
+    expect first.stdout.contains("A restart would make room for 2 more sessions.")
+
+    edit_course("2027-03-20..2027-03-28", "2027-03-09..2027-03-28")
+    second = spacing("--today 2027-03-09 --restart-kind laser")
+    expect second.exit_code == 0 and long_waits(second).size == 2
+    for kind in ["laser", "booster"] {
+      expect second.stdout.contains("Past the maximum: the {kind} on")
+    }
+  })
+}
+
+test "several kinds can be restarted at once" with scenarios {
+  with_tool(() => {
+    write_file("course", overdue_lasers)
+    expect spacing("{after_the_miss} --restart-kind laser --restart-kind booster --dry-run")
+      == spacing("{after_the_miss} --restart")
+  })
+}
+
+test "a kind that isn't in her package can't be restarted" with scenarios {
+  with_tool(() => {
+    write_file("course", overdue_lasers)
+    expect spacing("{after_the_miss} --restart-kind laser --restart-kind peel")
+      == refusal("the package has no treatment called peel")
+    expect read_file("course") == overdue_lasers
+  })
+}
+
+fn write_course(course: Course) { write_file("course", json.encode(course)) }
+
+test "a kind's restart doesn't lift the gap after a visit later that day" with scenarios {
+  with_tool(() => {
+    planned = [visit("laser", "2027-03-02"), visit("laser", "2027-03-23")]
+    write_course(Course {
+      ..course_of([("laser", 3)]),
+      used: [visit("laser", "2027-01-04")],
+      planned,
+    })
+
+    expect long_waits(spacing("--today 2027-03-02 --restart-kind laser")) == [
+      "Past the maximum: the laser on 2027-03-02 is 57 days after the laser on 2027-01-04, where the maximum is 45.",
+    ]
+    expect saved_course().planned == planned
+
+    edit_course(`"trips": []`, `"trips": ["2027-03-10..2027-04-30"]`)
+    late = spacing("--today 2027-03-03 --attended 2027-03-02")
+    expect late.exit_code == 1 and long_waits(late).is_empty()
+    expect late.stdout.contains("laser 3 of 3. The maximum gap after the laser on 2027-03-02 can't")
+  })
+}
+
 test "whichever kinds are restarted, no wait from another passes its maximum" with scenarios {
   with_tool(() => {
     var lifted = 0
     for seed in 0..150 {
       var world = model.random_world(seed), rng = random.new(seed), restarted = List<Text>()
-      world.course.restarted_on = none
+      world.course = Course { ..world.course, restarted_on: none, restarted_kinds: Map() }
       write_file("studio", json.encode(world.studio))
       write_file("course", json.encode(world.course))
       for kind in rng.sample(world.course.sessions.keys(), 2) {
         restarted.push(kind)
         expect spacing("--today {world.today} --restart-kind {kind}").stderr == ""
-        for wait in world.long_waits(saved_course().planned) {
+        planned = saved_course().planned
+        for wait in world.long_waits(planned) {
           expect restarted.has(wait.earlier.kind) and world.course.used.has(wait.earlier)
           lifted += 1
         }
+
+        // And every gap from those kinds is lifted, including the first kind's in the second run.
+        world.forgive(kind)
+        expect planned.size == world.limits().score.0
       }
     }
 
