@@ -136,3 +136,19 @@ test "the report has just the waits past a maximum that the model finds, in orde
 
   expect several > 20
 }
+
+test "a restart that would only swap one session for another isn't said to be needed" {
+  course = Course {
+    ..course_of([("laser", 2), ("peel", 1)]),
+    used: [visit("laser", "2027-01-04")],
+    big_day: date("2027-03-10"),
+  }
+
+  proposal = spacing.plan(seoul_studio(), course, date("2027-03-02"))
+  expect proposal.course.planned == [visit("peel", "2027-03-02")]
+  expect text(proposal).ends_with("""
+    Unplaced: laser 2 of 2. The maximum gap after the laser on 2027-01-04 can't be kept, and only a restart would lift it.
+    A restart would make room for no more sessions.
+
+    """)
+}
