@@ -152,3 +152,19 @@ test "a restart that would only swap one session for another isn't said to be ne
 
     """)
 }
+
+test "a report that names a restart always says what the model finds that it would gain" {
+  var futile = 0
+  for seed in 0..1_000 {
+    world = model.random_world(seed)
+    proposal = spacing.plan(world.studio, world.course, world.today)
+    if not lines_of(proposal, "Unplaced").any(line => line.contains("restart")) { continue }
+
+    saved = world.restarted().limits().score.0 - world.limits().score.0
+    gain = if saved == 0 { "no more sessions" } else { saved.with_noun("more session") }
+    expect lines_of(proposal, "A restart") == ["A restart would make room for {gain}."]
+    if saved == 0 { futile += 1 }
+  }
+
+  expect futile > 5
+}
