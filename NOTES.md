@@ -31,6 +31,7 @@ None.
 - Planning again with nothing new moves nothing, unless that finds room for another session.
 - I'm only told that a session could take another's place if it could. If more of its kind would fit alone but for the maximum gap from a used visit, of that kind or another, I'm told of that gap, and that a restart lifts it.
 - If a restart would place more of my sessions, I'm told how many, but only once it's certain that no more fit without one.
+- If a reason names a restart, and it's certain that restarting every kind would place no more sessions, I'm told so.
 - A restart lifts every maximum gap that runs from a visit I've had, even earlier that day, and no minimum. The gaps after later visits count as usual.
 - A restart of one kind does that for just my visits of that kind, whichever kind the gap runs to. My package has to list the kind. If I've had none of it, nothing is lifted or saved.
 - Restarts add up, and none undoes another. They go by date, so one also covers an earlier visit that's entered afterward.

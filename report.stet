@@ -67,6 +67,9 @@ fn notices(proposal: Proposal) -> Text {
   if proposal.gained_by_restart > 0 {
     gained = proposal.gained_by_restart.with_noun("more session", "more sessions")
     lines.push("A restart would make room for {gained}.")
+  } else if proposal.restart_gains_nothing
+      and proposal.unplaced.any((_, unplaced) => unplaced.reason.names_a_restart()) {
+    lines.push("A restart would make room for no more sessions.")
   }
 
   for breach in proposal.past_maximum {
@@ -97,7 +100,7 @@ fn last_sessions(count: Size, bought: Size) -> Text {
 
 fn explain(reason: Reason, course: Course) -> Text {
   match reason {
-    :overdue(visit) => "The maximum gap after the {visit.kind} on {visit.date} can't be kept, so the course needs a restart."
+    :overdue(visit) => "The maximum gap after the {visit.kind} on {visit.date} can't be kept, and only a restart would lift it."
     :no_time => if course.big_day is none {
       "Its gaps and the free days leave no room before the package expires."
     } else {

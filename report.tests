@@ -67,7 +67,7 @@ test "each reason is explained in its own words" {
   course = course_of([("peel", 1), ("facial", 1)])
   peel = visit("peel", "2027-01-04")
   expect explain(:overdue(peel), course)
-    == "The maximum gap after the peel on 2027-01-04 can't be kept, so the course needs a restart."
+    == "The maximum gap after the peel on 2027-01-04 can't be kept, and only a restart would lift it."
   expect explain(:no_time, course)
     == "Its gaps and the free days leave no room before the package expires."
   expect explain(:crowded, course) == "It could only take the place of another session."
@@ -94,24 +94,33 @@ test "sessions that are crowded out by two maximum gaps are told that a restart 
   expect spacing.plan(seoul_studio(), course, today).unplaced.is_empty()
 }
 
-test "the report says how many sessions a restart would save, just when the model finds any" {
-  var helped = 0
+fn lines_of(proposal: Proposal, start: Str) -> List<Text> {
+  text(proposal).lines().filter(line => line.starts_with(start)).map(line => copy line)
+}
+
+fn mentions_a_restart(proposal: Proposal) -> Bool {
+  lines_of(proposal, "Unplaced").any(line => line.contains("restart"))
+}
+
+test "the report says what a restart would save, if the model finds any or a reason names one" {
+  var helped = 0, futile = 0
   for seed in 0..1_000 {
     world = model.random_world(seed)
     saved = world.restarted().limits().score.0 - world.limits().score.0
-    advice = text(spacing.plan(world.studio, world.course, world.today))
-      .lines()
-      .first_where(line => line.starts_with("A restart"))
-    expect advice.map(line => line.contains(" {saved} more "))
-      == if saved > 0 { true } else { none }
-    if saved > 0 { helped += 1 }
+    proposal = spacing.plan(world.studio, world.course, world.today)
+    advice = lines_of(proposal, "A restart")
+    if saved > 0 {
+      expect advice == ["A restart would make room for {saved.with_noun("more session")}."]
+      helped += 1
+    } else if mentions_a_restart(proposal) {
+      expect advice == ["A restart would make room for no more sessions."]
+      futile += 1
+    } else {
+      expect advice.is_empty()
+    }
   }
 
-  expect helped > 50
-}
-
-fn lines_of(proposal: Proposal, start: Str) -> List<Text> {
-  text(proposal).lines().filter(line => line.starts_with(start)).map(line => copy line)
+  expect helped > 50 and futile > 5
 }
 
 fn Pair.in_words(self) -> Text {
@@ -153,18 +162,17 @@ test "a restart that would only swap one session for another isn't said to be ne
     """)
 }
 
-test "a report that names a restart always says what the model finds that it would gain" {
-  var futile = 0
-  for seed in 0..1_000 {
+test "a restart isn't said to gain nothing when the search was cut short" {
+  var unsure = 0
+  for seed in 0..5_000 {
     world = model.random_world(seed)
-    proposal = spacing.plan(world.studio, world.course, world.today)
-    if not lines_of(proposal, "Unplaced").any(line => line.contains("restart")) { continue }
-
-    saved = world.restarted().limits().score.0 - world.limits().score.0
-    gain = if saved == 0 { "no more sessions" } else { saved.with_noun("more session") }
-    expect lines_of(proposal, "A restart") == ["A restart would make room for {gain}."]
-    if saved == 0 { futile += 1 }
+    proposal = spacing.plan(world.studio, world.course, world.today, effort: 0)
+    if proposal.gained_by_restart > 0 or not mentions_a_restart(proposal) { continue }
+    if world.restarted().limits().score.0 > proposal.course.planned.size {
+      expect lines_of(proposal, "A restart").is_empty()
+      if proposal.is_best { unsure += 1 }  // Only the search after the restart fell short.
+    }
   }
 
-  expect futile > 5
+  expect unsure > 0
 }

@@ -18,6 +18,9 @@ const widening = 4
 // No plan scores more than `ceiling`, so the draft is known to be the best if it scores that.
 pub data Found { draft: Draft, score: Int, ceiling: Int }
 
+// No plan places more sessions than this.
+pub fn Found.most_sessions(self, board: Board) -> Int { @ceiling / board.session_worth }
+
 data Candidate {
   draft: Draft,
   score: Int,

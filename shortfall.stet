@@ -22,6 +22,13 @@ pub type Reason =
   // The search found no place for it, but ran out of effort before it could rule one out.
   | not_found
 
+pub fn Reason.names_a_restart(self) -> Bool {
+  match self {
+    :overdue(_) | :held_back(_) => true
+    :no_time | :crowded | :not_found => false
+  }
+}
+
 // `is_fullest` says whether the course's plan is known to place as many sessions as any could.
 internal fn find_all(board: Board, course: Course, is_fullest: Bool) -> Map<Kind, Shortfall> {
   claim adds_up(course, result)

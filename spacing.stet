@@ -23,6 +23,8 @@ pub data Proposal {
   // How many more sessions a restart would place. It's 0 unless it's certain that no more fit
   // without one, so that a studio's rule is never lifted just because the search was cut short.
   gained_by_restart: Size,
+  // Whether it's certain that restarting every kind would place no more sessions.
+  restart_gains_nothing: Bool,
   // The planned waits that are longer than a maximum gap, which only a restart allows. They're in
   // order of the later visit's date, and then the earlier's.
   past_maximum: List<Breach>,
@@ -79,18 +81,21 @@ pub fn plan(
     panic("the search proposed a plan that breaks a rule")
   }
 
-  is_fullest = planned.size == found.ceiling / board.session_worth
+  is_fullest = planned.size == found.most_sessions(board)
   unplaced = shortfall.find_all(board, proposed, is_fullest)
   may_gain = is_fullest and not unplaced.is_empty() and board.has_a_wait_running()
+  (gained_by_restart, restart_gains_nothing) = if may_gain {
+    gain_from_restart(studio, proposed, today, effort)
+  } else {
+    (0, is_fullest)
+  }
+
   Proposal {
     course: proposed,
     changes: changes.between(course.planned, planned),
     unplaced,
-    gained_by_restart: if may_gain {
-      gain_from_restart(studio, proposed, today, effort)
-    } else {
-      0
-    },
+    gained_by_restart,
+    restart_gains_nothing,
     past_maximum: breaches.past_maximum(studio, proposed),
     clashes: course.used.filter(
       visit => rules.spoils_a_protected_day(studio, course, visit, today)
@@ -99,11 +104,18 @@ pub fn plan(
   }
 }
 
-// The course's plan has to be sound. A restart then leaves it sound, so the search loses nothing.
-fn gain_from_restart(studio: Studio, take course: Course, today: Date, effort: Int) -> Size {
+// Returns how many more sessions were placed, and whether it's certain that none can be. The
+// course's plan has to be sound. A restart then leaves it sound, so the search loses nothing.
+fn gain_from_restart(
+  studio: Studio,
+  take course: Course,
+  today: Date,
+  effort: Int,
+) -> (Size, Bool) {
   course.restart(today)
-  found = search.best_order(Board.new(studio, course, today), effort)
-  found.draft.steps.size - course.planned.size
+  board = Board.new(studio, course, today)
+  found = search.best_order(board, effort)
+  (found.draft.steps.size - course.planned.size, found.most_sessions(board) == course.planned.size)
 }
 
 // Plans again after the visits on these dates were missed or called off.

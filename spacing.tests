@@ -212,6 +212,10 @@ fn expect_true_statements(world: World, limits: Limits, proposal: Proposal) {
     expect planned.size + proposal.gained_by_restart <= world.restarted().limits().score.0
   }
 
+  if proposal.restart_gains_nothing and not proposal.unplaced.is_empty() {
+    expect planned.size == world.restarted().limits().score.0
+  }
+
   for kind, unplaced in proposal.unplaced {
     placed = planned.count(each => each.kind == kind)
     match unplaced.reason {

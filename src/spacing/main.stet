@@ -1,5 +1,5 @@
-// spacing STUDIO COURSE [--attended DATE]... [--missed DATE]... [--restart] [--restart-kind
-// KIND]...
+// spacing STUDIO COURSE [--attended DATE]... [--missed DATE]... [--restart]
+//   [--restart-kind KIND]...
 //
 // Records what has happened, plans the rest of the course, saves it and prints it.
 import cli

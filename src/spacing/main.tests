@@ -71,7 +71,7 @@ test "a restart that's asked for on the day of a visit works on that day" with s
     _ = spacing("--today 2027-01-04")
     saved = read_file("course") else panic("it was saved")
     write_file("course", saved.replace(`"trips": []`, `"trips": ["2027-01-20..2027-03-01"]`))
-    expect spacing("--today 2027-01-04 --attended 2027-01-04").stdout.contains("needs a restart")
+    expect spacing("--today 2027-01-04 --attended 2027-01-04").stdout.contains("only a restart")
 
     expect spacing("--today 2027-01-04 --restart").exit_code == 0
     expect spacing("--today 2027-01-04").stdout.contains("2027-03-02 tue  laser  2 of 3  planned")
@@ -224,8 +224,11 @@ test "a kind's restart still counts after another kind's" with scenarios {
     write_file("course", overdue_lasers)
     first = spacing("{after_the_miss} --restart-kind booster")
     expect first.exit_code == 1 and long_waits(first).is_empty()
-    expect first.stdout.contains("laser 2 to 3 of 3. The maximum gap after the laser on 2027-01-04")
-    expect first.stdout.contains("A restart would make room for 2 more sessions.")
+    expect first.stdout.ends_with("""
+      Unplaced: laser 2 to 3 of 3. The maximum gap after the laser on 2027-01-04 can't be kept, and only a restart would lift it.
+      A restart would make room for 2 more sessions.
+
+      """)
 
     edit_course("2027-03-20..2027-03-28", "2027-03-09..2027-03-28")
     second = spacing("--today 2027-03-09 --restart-kind laser")
