@@ -30,6 +30,21 @@ internal fn past_maximum(studio: Studio, course: Course) -> List<Breach> {
   in_order(found)
 }
 
+// Two used visits on one day are one pair, in the order that they're listed.
+internal fn too_close(studio: Studio, used: [Visit]) -> List<Breach> {
+  var found = List<Breach>()
+  for at, later in used {
+    for other, earlier in used {
+      if (earlier.date, other) >= (later.date, at) { continue }
+      limit = studio.min_gap(earlier.kind, later.kind)
+      days = days_between(earlier.date, later.date)
+      if days < limit { found.push(Breach { earlier, later, days, limit }) }
+    }
+  }
+
+  in_order(found)
+}
+
 fn in_order(take breaches: List<Breach>) -> List<Breach> {
   breaches.sort_by(breach => (breach.later.date, breach.earlier.date))
   breaches

@@ -327,6 +327,26 @@ pub fn World.long_waits(self, planned: [Visit]) -> List<Pair> {
   pairs
 }
 
+// Every two used visits of which the later couldn't have been planned so soon after the earlier.
+pub fn World.close_pairs(self) -> List<Pair> {
+  days = @course.used.sorted_by(visit => visit.date).group_by(visit => visit.date).values()
+  var pairs = List<Pair>()
+  for last, later_day in days {
+    for first, earlier_day in days[..=last] {
+      for at, later in later_day {
+        for earlier in if first == last { earlier_day[..at] } else { earlier_day[..] } {
+          soonest = @first_day([earlier], later.kind)
+          if number_of(later.date) < soonest {
+            pairs.push(Pair { earlier, later, limit: soonest - number_of(earlier.date) })
+          }
+        }
+      }
+    }
+  }
+
+  pairs
+}
+
 // A long series has too many plans to list. But only the latest visit of each kind bears on what
 // may follow, so plans that end alike go forward together, a day at a time.
 data Ending { latest: List<Visit>, outcomes: Outcomes }

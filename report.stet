@@ -76,6 +76,10 @@ fn notices(proposal: Proposal) -> Text {
     lines.push("Past the maximum: {distance(breach)}, where the maximum is {breach.limit}.")
   }
 
+  for breach in proposal.too_close {
+    lines.push("Warning: {distance(breach)}, where the minimum is {breach.limit}.")
+  }
+
   for visit in proposal.clashes {
     lines.push("Warning: recovery from the {visit.kind} on {visit.date} reaches a protected day.")
   }

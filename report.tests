@@ -176,3 +176,46 @@ test "a restart isn't said to gain nothing when the search was cut short" {
 
   expect unsure > 0
 }
+
+test "used visits that were too close get a warning, even with another between them" {
+  used = [visit("laser", "2027-01-04"), visit("facial", "2027-01-05"), visit("laser", "2027-01-11")]
+  course = Course { ..course_of([("laser", 3), ("facial", 1)]), used: each(used, used.reversed()) }
+  proposal = spacing.plan(seoul_studio(), course, date("2027-01-12"))
+  expect proposal.course.planned == [visit("laser", "2027-02-01")] and proposal.unplaced.is_empty()
+  expect lines_of(proposal, "Warning") == [
+    "Warning: the facial on 2027-01-05 is 1 day after the laser on 2027-01-04, where the minimum is 3.",
+    "Warning: the laser on 2027-01-11 is 7 days after the laser on 2027-01-04, where the minimum is 21.",
+  ]
+}
+
+test "two used visits on one day are one pair, in the file's order" {
+  (first, second, minimum) =
+    each(("laser", "facial", 3), ("peel", "facial", 5), ("facial", "peel", 1))
+  used = [visit(first, "2027-01-04"), visit(second, "2027-01-04")]
+  course = Course { ..course_of([(first, 1), (second, 1)]), used }
+  expect spacing.plan(seoul_studio(), course, date("2027-01-04")).too_close
+    == [Breach { earlier: used[0], later: used[1], days: 0, limit: minimum }]
+}
+
+test "a visit that was entered twice gets one warning, and starts one wait" {
+  laser = visit("laser", "2027-01-04")
+  today = date("2027-03-02")
+  course = Course { ..course_of([("laser", 3)]), used: [laser, laser], restarted_on: today }
+  proposal = spacing.plan(seoul_studio(), course, today)
+  expect proposal.too_close == [Breach { earlier: laser, later: laser, days: 0, limit: 21 }]
+  expect proposal.past_maximum
+    == [Breach { earlier: laser, later: Visit { ..laser, date: today }, days: 57, limit: 45 }]
+}
+
+test "the report warns of just the used visits that the model finds too close, in order" {
+  var several = 0
+  for seed in 0..1_000 {
+    world = model.random_world(seed)
+    pairs = world.close_pairs()
+    expect lines_of(spacing.plan(world.studio, world.course, world.today), "Warning: the")
+      == pairs.map(pair => "Warning: {pair.in_words()}, where the minimum is {pair.limit}.")
+    if pairs.size > 2 { several += 1 }
+  }
+
+  expect several > 20
+}

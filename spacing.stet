@@ -28,6 +28,8 @@ pub data Proposal {
   // The planned waits that are longer than a maximum gap, which only a restart allows. They're in
   // order of the later visit's date, and then the earlier's.
   past_maximum: List<Breach>,
+  // The pairs of used visits that were closer than their minimum gap, in the same order.
+  too_close: List<Breach>,
   // Used visits whose recovery reaches a protected day, as when the day was protected afterward.
   clashes: List<Visit>,
   // Whether it's certain that no plan places more sessions, or as many with fewer moves.
@@ -97,6 +99,7 @@ pub fn plan(
     gained_by_restart,
     restart_gains_nothing,
     past_maximum: breaches.past_maximum(studio, proposed),
+    too_close: breaches.too_close(studio, course.used),
     clashes: course.used.filter(
       visit => rules.spoils_a_protected_day(studio, course, visit, today)
     ),

@@ -305,3 +305,13 @@ test "whichever kinds are restarted, no wait from another passes its maximum" wi
     expect lifted > 10
   })
 }
+
+test "a warning about used visits changes no exit code" with scenarios {
+  with_tool(() => {
+    used = [visit("laser", "2027-01-04"), visit("laser", "2027-01-11")]
+    write_course(Course { ..course_of([("laser", 3)]), used })
+    warned = spacing("--today 2027-01-12")
+    expect warned.exit_code == 0 and warned.stdout.count("Warning:") == 1
+    expect spacing("--today 2027-01-13").stdout.count("Warning:") == 1
+  })
+}
