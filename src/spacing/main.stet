@@ -63,6 +63,11 @@ fn run(options: Options) -> Proposal {
 }
 
 fn propose(options: Options, studio: Studio, course_json: [u8], today: Date) -> Proposal {
+  // A restart only lifts the gaps after visits that are on record, so attendance comes first.
+  claim before Course.attend(_, _, _) {
+    Course.restart never called and Course.restart_kind never called
+  }
+
   var course = json.decode_strict<Course>(course_json) catch problem {
     fail BadFile { name: "{options.course}", problem }
   }

@@ -5,7 +5,7 @@ import server/scenarios {
 import json
 import random
 import /model
-import /samples { course_of, date, visit }
+import /samples { course_of, date, span, visit }
 
 const lasers = `{"bought_on": "2027-01-04", "sessions": {"laser": 3}}`
 
@@ -75,6 +75,20 @@ test "a restart that's asked for on the day of a visit works on that day" with s
 
     expect spacing("--today 2027-01-04 --restart").exit_code == 0
     expect spacing("--today 2027-01-04").stdout.contains("2027-03-02 tue  laser  2 of 3  planned")
+  })
+}
+
+test "a restart lifts the gap after a visit that's recorded in the same run" with scenarios {
+  with_tool(() => {
+    write_course(Course {
+      ..course_of([("laser", 3)]),
+      planned: [visit("laser", "2027-01-04")],
+      trips: [span("2027-01-20..2027-03-01")],
+    })
+
+    restart = each("--restart", "--restart-kind laser")
+    expect spacing("--today 2027-01-04 --attended 2027-01-04 {restart}").exit_code == 0
+    expect saved_course().planned == [visit("laser", "2027-03-02"), visit("laser", "2027-03-23")]
   })
 }
 
