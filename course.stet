@@ -7,7 +7,9 @@ must only panic explicitly
 import json { Json }
 import time { Date }
 import ./calendar { Span }
-import ./promises { are_restarts_made, has_true_records, is_made_by, is_settled, is_since_restart }
+import ./promises {
+  are_restarts_made, has_true_records, is_made_by, is_settled, is_since_restart, undoes_no_restart,
+}
 import ./studio { Kind, Studio, StudioError }
 
 pub data Visit { date: Date, kind: Kind }
@@ -149,10 +151,7 @@ pub fn Course.restart(edit self, today: Date) {
     }
   }
 
-  // It undoes no other restart.
-  claim every visit in @used {
-    is_since_restart(old self, visit) or not is_since_restart(self, visit)
-  }
+  claim undoes_no_restart(old self, self)
 
   // The course can be planned straight away, and `plan` claims that later waits count again.
   claim if @used.all(visit => visit.date <= today) {
@@ -164,6 +163,38 @@ pub fn Course.restart(edit self, today: Date) {
 
 // Lifts just the maximum gaps that run from the visits of this kind that she has had, to any kind.
 pub fn Course.restart_kind(edit self, kind: Str, today: Date) fails CourseError {
+  claim succeeds == @sessions.has(kind)
+  claim identical(self, Course { ..old self, restarted_kinds: @restarted_kinds })
+  claim if fails or not @used.any(visit => visit.kind == kind) { identical(self, old self) }
+
+  // No visit of this kind that she's had still limits how late another may be.
+  claim if succeeds {
+    every visit in @used {
+      every later: Date {
+        if visit.kind == kind and visit.date <= today and visit.date < later {
+          not is_since_restart(self, visit)
+        }
+      }
+    }
+  }
+
+  // It never costs her the maximum gap after another kind, or after a visit that she's yet to have.
+  claim every visit: Visit {
+    if visit.kind != kind {
+      is_since_restart(self, visit) == is_since_restart(old self, visit)
+    }
+  }
+
+  claim every visit: Visit {
+    if visit.date >= today and @used.all(had => had.kind != kind or had.date < visit.date) {
+      is_since_restart(self, visit) or not is_since_restart(old self, visit)
+    }
+  }
+
+  // It undoes no other restart, and the course can be planned straight away.
+  claim undoes_no_restart(old self, self)
+  claim if are_restarts_made(old self, today) { are_restarts_made(self, today) }
+
   if not @sessions.has(kind) { fail :not_in_package(kind) }
   visits = @used.filter(visit => visit.kind == kind)
   if visits.is_empty() { return }  // A date would lift the gap after a visit that's entered late.
@@ -179,6 +210,10 @@ fn next_restart(visits: [Visit], last: Date?, today: Date) -> Date {
 // There's one session a day, so if she's had today's, the course goes on from tomorrow. The last
 // day of the calendar has no tomorrow, and so no wait to lift.
 fn restart_day(visits: [Visit], today: Date) -> Date {
+  claim every later: Date {
+    if later > today { later >= result }
+  }
+
   if visits.any(visit => visit.date == today) { today.plus_days(1) else today } else { today }
 }
 

@@ -59,6 +59,13 @@ pub spec fn is_since_restart(course: Course, visit: Visit) -> Bool {
     and not (course.restarted_kinds.get(visit.kind) is some(own) and visit.date < own)
 }
 
+// Each used visit whose maximum gaps were lifted before still has them lifted.
+pub spec fn undoes_no_restart(before: Course, after: Course) -> Bool {
+  every visit in before.used {
+    is_since_restart(before, visit) or not is_since_restart(after, visit)
+  }
+}
+
 spec fn are_nearest(visits: [Visit], earlier: Visit, later: Visit) -> Bool {
   every visit in visits {
     if visit.kind == earlier.kind or visit.kind == later.kind {
