@@ -2,6 +2,7 @@
 // that it judges, or one slip would change both.
 
 import time { Date, days_between }
+import ./breaches { Breach }
 import ./course { Course, Visit }
 import ./studio { Gap, Studio }
 
@@ -24,7 +25,11 @@ pub spec fn are_all_spaced(studio: Studio, used: [Visit], planned: [Visit]) -> B
 }
 
 pub spec fn is_spaced(studio: Studio, earlier: Visit, later: Visit) -> Bool {
-  days = days_between(earlier.date, later.date)
+  may_follow_after(studio, earlier, later, days_between(earlier.date, later.date))
+}
+
+// Whether this many days would be enough between visits of these kinds.
+pub spec fn may_follow_after(studio: Studio, earlier: Visit, later: Visit, days: Int) -> Bool {
   if is_listed(studio.gaps, earlier.kind, later.kind) {
     days >= 1 and is_long_enough(studio.gaps, earlier.kind, later.kind, days)
   } else {
@@ -135,6 +140,48 @@ pub spec fn can_come(studio: Studio, course: Course, date: Date, today: Date) ->
 pub spec fn is_covered(course: Course, kind: Str) -> Bool {
   course.used.count(visit => visit.kind == kind) + course.planned.count(visit => visit.kind == kind)
     <= (course.sessions.get(kind) else 0)
+}
+
+// Rule 8. A planned visit comes more than a maximum gap after another, whatever has been restarted.
+pub spec fn is_past_maximum(gaps: [Gap], course: Course, breach: Breach) -> Bool {
+  visits = course.used + course.planned
+  visits.has(breach.earlier)
+    and course.planned.has(breach.later)
+    and is_long_wait(gaps, visits, breach)
+}
+
+pub spec fn is_long_wait(gaps: [Gap], visits: [Visit], breach: Breach) -> Bool {
+  Breach { earlier, later, days, limit } = breach
+  are_nearest(visits, earlier, later)
+    and days == days_between(earlier.date, later.date)
+    and days > limit
+    and any gap in gaps {
+      gap.from == earlier.kind and gap.to == later.kind and gap.max_days == limit
+    }
+}
+
+// Rule 8. Two used visits are fewer days apart than the least that a planned visit would keep.
+pub spec fn is_too_close(studio: Studio, used: [Visit], breach: Breach) -> Bool {
+  are_a_pair(used, breach.earlier, breach.later) and is_short_gap(studio, breach)
+}
+
+pub spec fn is_short_gap(studio: Studio, breach: Breach) -> Bool {
+  Breach { earlier, later, days, limit } = breach
+  days == days_between(earlier.date, later.date)
+    and days < limit
+    and may_follow_after(studio, earlier, later, limit)
+    and not may_follow_after(studio, earlier, later, limit - 1)
+}
+
+// Of two visits on one day, the one that's listed first is the earlier.
+pub spec fn are_a_pair(used: [Visit], earlier: Visit, later: Visit) -> Bool {
+  any at, second in used {
+    any other, first in used {
+      first == earlier
+        and second == later
+        and (first.date < second.date or (first.date == second.date and other < at))
+    }
+  }
 }
 
 // Every gap is between kinds that the studio offers, and is given once.

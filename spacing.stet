@@ -7,7 +7,9 @@ import ./board { Board }
 import ./breaches { Breach }
 import ./changes { Change }
 import ./course { Course, CourseError, Visit }
-import ./promises { has_clear_gaps, has_true_records, is_settled, is_since_restart }
+import ./promises {
+  has_clear_gaps, has_true_records, is_past_maximum, is_settled, is_since_restart, is_too_close,
+}
 import ./rules
 import ./search
 import ./shortfall { Shortfall }
@@ -60,6 +62,20 @@ pub fn plan(
     every visit: Visit {
       result.clashes.has(visit)
         == (course.used.has(visit) and rules.spoils_a_protected_day(studio, course, visit, today))
+    }
+  }
+
+  // She's told of every planned wait beyond a maximum, and every two used visits that were too
+  // close, and of no others.
+  claim if succeeds {
+    every breach: Breach {
+      result.past_maximum.has(breach) == is_past_maximum(studio.gaps, result.course, breach)
+    }
+  }
+
+  claim if succeeds {
+    every breach: Breach {
+      result.too_close.has(breach) == is_too_close(studio, result.course.used, breach)
     }
   }
 
@@ -164,6 +180,18 @@ pub fn repair(
       result.clashes.has(visit)
         == ((old course).used.has(visit)
           and rules.spoils_a_protected_day(studio, result.course, visit, today))
+    }
+  }
+
+  claim if succeeds {
+    every breach: Breach {
+      result.past_maximum.has(breach) == is_past_maximum(studio.gaps, result.course, breach)
+    }
+  }
+
+  claim if succeeds {
+    every breach: Breach {
+      result.too_close.has(breach) == is_too_close(studio, result.course.used, breach)
     }
   }
 
