@@ -73,11 +73,6 @@ internal fn too_close(studio: Studio, used: [Visit]) -> List<Breach> {
 
   var found = List<Breach>()
   for at, later in used {
-    invariant every breach in found { is_too_close(studio, used, breach) }
-    invariant every second in 0..at {
-      every first in 0..used.size { is_reported(studio, used, first, second, found) }
-    }
-
     for other, earlier in used {
       invariant every breach in found { is_too_close(studio, used, breach) }
       invariant every second in 0..at {
