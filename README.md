@@ -1,6 +1,6 @@
 # Spacing a Treatment Course
 
-Lays out a prepaid course of skin treatments with the right gaps between kinds, before the package expires or a big day arrives. After a missed visit it repairs the plan with few moves, and says which sessions no longer fit and why. It's a library, with a small command. NOTES.md has its rules, and the open questions about them.
+Lays out a prepaid course of skin treatments with the right gaps between kinds, before the package expires or a big day arrives. After a missed visit it repairs the plan with few moves, and says which sessions no longer fit and why. It's a library, with a small command. NOTES.md has its rules.
 
 ## The command
 It saves the plan in the course's file, so start from a copy.
@@ -33,7 +33,12 @@ The last line prints:
     booster       3     0        3         0
     facial        5     0        5         0
 
-`--attended` and `--missed` can be repeated, and `--missed` also calls off a visit that's still to come. If a maximum gap holds sessions back, the report says so, and `--restart` lets the course go on. `--dry-run` saves nothing. Without `--today`, it's the machine's local date. After editing either file, run it again to repair the plan.
+`--attended` and `--missed` can be repeated, and `--missed` also calls off a visit that's still to come. `--dry-run` saves nothing. Without `--today`, it's the machine's local date. After editing either file, run it again to repair the plan.
+
+If a maximum gap holds sessions back, the report says so, and what a restart would gain if that's certain. `--restart-kind laser`, which can be repeated, lifts the maximum gaps that run from the lasers she's had. `--restart` does that for every kind. Every report names each planned wait that's past a maximum, and each pair of used visits that were too close:
+
+    Past the maximum: the booster on 2027-03-29 is 42 days after the booster on 2027-02-15, where the maximum is 35.
+    Warning: the laser on 2027-01-11 is 7 days after the laser on 2027-01-04, where the minimum is 21.
 
 It exits with 0 if every session has a date, with 1 if some don't (the plan is still saved), with 2 for wrong input or a file that can't be read or saved, and with 3 if the plan couldn't be printed.
 
@@ -53,7 +58,7 @@ Both are JSON, and examples/ has one of each. Where a list has days, each is a d
 | `trips` | Days when she can't visit |
 | `protected` | Days when she mustn't be treated or recovering |
 | `big_day` | A protected date before which the course has to finish |
-| `used`, `planned`, `missed`, `restarted_on` | Kept by the command. For a visit on a day that wasn't planned, move it from `planned` to `used` with its real date |
+| `used`, `planned`, `missed`, `restarted_on`, `restarted_kinds` | Kept by the command. For a visit on a day that wasn't planned, move it from `planned` to `used` with its real date |
 
 ## The library
 Start at spacing.stet. The library reads no files and no clock. Add it to your program with `stet add DIR studio/spacing`, where DIR is this folder, and then write:
@@ -75,11 +80,13 @@ fn main() {
 
   bought = Course { bought_on: today, sessions: Map.of_pairs([("laser", 4)]) }
   var course = spacing.plan(studio, bought, today).course
-  course.attend(today, today)  // And course.restart(today), if a maximum gap runs out.
+  course.attend(today, today)  // Then course.restart_kind("laser", today), if need be.
   repaired = spacing.repair(studio, course, [course.planned[0].date], today)
   Console.print(report.text(repaired))  // Or read its course, changes and unplaced.
 }
 ```
+
+A proposal has all that the report says as data, including `past_maximum`, `too_close`, `gained_by_restart` and `restart_gains_nothing`.
 
 The search places as many sessions as it can, and then moves as few as it can. A usual package takes a few milliseconds, and one that's too tight to fit takes up to a few seconds. The work is limited (`effort`), so a tight package may get a plan that's a session short or has a needless move. `is_best` says when that has been ruled out, and the report says when it hasn't. Working out what a restart would gain takes a second search, with the same effort. Memory grows with the sessions times the days up to the last date that's named, within the package's validity.
 
@@ -90,7 +97,9 @@ The proofs are about calls that return. They don't show that the search never st
 - In every plan that's returned, the sessions used, planned and unplaced add up to the number bought, for each kind. That the search doesn't plan too many is one of the checks below.
 - Planning changes nothing in a course but its planned visits. A repair also adds the days that it's given to the missed ones, and forgets none that was missed earlier.
 - Attending moves the visit on that date from planned to used, and leaves every other visit as it was.
-- A restart lifts the maximum gaps after all the visits that she's had, and after none that's planned.
+- A restart lifts the maximum gaps after all the visits that she's had, and after none that's planned. A restart of one kind does so for her visits of that kind, and changes nothing for another kind's. It's refused just when her package doesn't list the kind. Neither brings back a gap that was lifted after a used visit.
+- The command records attendance before it restarts anything.
+- A proposal's `past_maximum` has just the planned waits that are longer than a maximum gap, and its `too_close` just the pairs of used visits that are closer than their minimum, with the true days and limits. Their order, and how many times each is listed, are only tested.
 - A plan is refused just when a kind is unknown, a gap is given twice, more sessions are used or planned than were bought, a used visit or a restart is dated after today (a restart after today's visit is dated tomorrow), or a past visit is neither attended nor missed. A repair is also refused for a date that has no visit.
 - A proposal's `clashes` are just the used visits whose recovery reaches a protected day or the big day, today or later.
 - A dry run writes no file.
@@ -98,15 +107,15 @@ The proofs are about calls that return. They don't show that the search never st
 **Checked on every call.** It's proved that no plan is returned without passing rules.stet, where one that failed would stop the program. It's also proved that a plan passes just when:
 - no more sessions are planned than she has left;
 - each planned visit comes after every used visit and every earlier planned one, by at least the minimum gap. Where the studio doesn't list that direction, she has recovered and the opposite direction's minimum is kept;
-- no planned visit is more than a maximum gap after the nearest earlier visit of those two kinds, if that's of the gap's first kind and isn't before a restart;
+- no planned visit is more than a maximum gap after the nearest earlier visit of those two kinds, if that's of the gap's first kind and isn't before a restart of that kind or of every kind;
 - no planned visit or its recovery touches a protected day or reaches the big day;
 - no planned visit is in the past, on a closing day, on a trip, on a missed day or outside the package's validity.
 
-Used visits aren't judged among themselves, and nor is the wait after the last visit that has a date.
+Used visits that were too close don't fail that check, and the wait after the last visit that has a date isn't judged.
 
 **Only tested**
-- That the search's plans pass that check, that the most sessions are placed with the fewest moves, and that `is_best`, `gained_by_restart` and the reasons for unplaced sessions are true. These are compared with a model that tries every day (model.tests), on:
-  - small random courses, and ones that last far longer than they need. Only on small ones is it tested that no gain from a restart is overlooked;
+- That the search's plans pass that check, that the most sessions are placed with the fewest moves, and that `is_best`, `gained_by_restart`, `restart_gains_nothing` and the reasons for unplaced sessions are true. These are compared with a model that tries every day (model.tests), on:
+  - small random courses, and ones that last far longer than they need. Only on small ones is it tested that no gain from a restart, or lack of one, goes unsaid;
   - plans and repairs of two to four kinds with three to eight sessions left of each, and gaps of days in place of weeks. Sixty fixed packages have to get the best plan and repair. Random ones, with the search cut short, have to say nothing false;
   - repairs of two kinds at a time, with the sample studio's own gaps.
 - The list of changes, the report and the rest of the command: what it reads and saves, two runs at once and a crash during a save. test/busy_year.py runs the built program through 60 sessions and 8 missed visits, and test/as_a_library.sh runs the example above in a new program.

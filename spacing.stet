@@ -22,8 +22,9 @@ pub data Proposal {
   changes: List<Change>,
   // The kinds that have sessions with no date.
   unplaced: Map<Kind, Shortfall>,
-  // How many more sessions a restart would place. It's 0 unless it's certain that no more fit
-  // without one, so that a studio's rule is never lifted just because the search was cut short.
+  // How many more sessions a restart of every kind would place. It's 0 unless it's certain that no
+  // more fit without one, so that a studio's rule is never lifted just because the search was cut
+  // short.
   gained_by_restart: Size,
   // Whether it's certain that restarting every kind would place no more sessions.
   restart_gains_nothing: Bool,
