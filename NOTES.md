@@ -12,12 +12,14 @@ None.
 6. A repair moves few of my visits, and never changes the ones that I've had.
 7. I'm told which sessions don't fit, and never told that they can't when they could.
 8. I'm told of every planned wait beyond a maximum, and of every two used visits that were too close, and of no others.
+9. A visit that I've fixed keeps its date and kind until I attend it, miss it or release it.
+10. Unless I fixed the visit, I'm never booked on a weekday when I can't come, or given a new date with less notice than I asked for.
 
 ## Other rules
 - There's one session a day. Treatments that are given together should be sold as a kind of their own.
 - A listed minimum may be shorter than the recovery, as for a soothing facial after a laser.
 - Recovery may run past the package's expiry, and into a trip that isn't also protected.
-- Visits may be planned for today, but not before the day of purchase.
+- Unless I ask for notice, visits may be planned for today, but not before the day of purchase.
 - A minimum gap holds between every pair of visits. A maximum from A to B binds the nearest pair: an A and a later B with no other A or B between them. It doesn't demand that a B follows.
 - Only a restart waives a maximum gap. If one runs out, the planner leaves those sessions unplaced and says why.
 - One more session outweighs any number of moves. All kinds of session count the same.
@@ -35,3 +37,13 @@ None.
 - A restart lifts every maximum gap that runs from a visit I've had, even earlier that day, and no minimum. The gaps after later visits count as usual.
 - A restart of one kind does that for just my visits of that kind, whichever kind the gap runs to. My package has to list the kind. If I've had none of it, nothing is lifted or saved.
 - Restarts add up, and none undoes another. They go by date, so one also covers an earlier visit that's entered afterward.
+- Notice counts from today. A visit that's already planned, with the same kind and date, needs none, but it still has to be on one of my weekdays. Recovery may fall on any day.
+- My weekdays and notice don't bind a fixed visit. Every other rule does, so a missed day can't be fixed, and nor can a second kind on a fixed day.
+- A fixed visit is never moved or dropped, even to place more sessions. Other visits are planned ahead of it if a maximum gap needs them.
+- A released visit is an ordinary planned one, so it moves if it isn't on one of my weekdays.
+- A run is refused for a fixed visit only if no plan that keeps them all is found, and never while the saved plan keeps every rule. The refusal names one that's at fault and says why, or that the search was cut short.
+- If only the maximum gaps are in the way, the fixed visit at fault is the earliest that can't be kept along with those before it.
+- If coming on any weekday without notice would place more of my sessions, I'm told how many, and likewise for releasing my fixed visits. Each counts that change alone, and only once it's certain that no more fit without it.
+- What a restart or a change to my diary would gain is counted from the plan that this run saves. So a visit that the run drops would need notice again.
+- The reasons for unplaced sessions, the restart lines and "the best plan" take my weekdays, notice and fixed visits as given.
+- With fixed visits, a session could take another's place only if some plan with more of its kind keeps them all. If none does until a restart, I'm told of a maximum gap that's in the way, which may be one that leads up to a fixed visit.
