@@ -11,7 +11,8 @@ pub data Series {
   kind: Kind,
   // The sessions that aren't used yet, but no more than there are days.
   left: Size,
-  // For each day, the first one from then on that the calendar and the used visits allow.
+  // For each day, the first one from then on that the calendar, her diary and the used visits
+  // allow.
   next_free: List<Int?>,
   // The days of the old plan's visits that are still free, in order.
   booked: List<Int>,
@@ -39,11 +40,11 @@ pub data Board {
 // The course has to be valid for this studio and this day.
 pub fn Board.new(studio: Studio, course: Course, today: Date) -> Board {
   start = max(today, course.bought_on)
-  days = days_worth_trying(studio, course, start)
+  days = days_worth_trying(studio, course, start, today)
   var board = Board { start, days, series: [], session_worth: course.planned.size + 1 }
   kinds = course.sessions.keys()
   for kind in kinds {
-    next_free = next_free_days(board, studio, course, kind)
+    next_free = next_free_days(board, studio, course, kind, today)
     old_days = course.planned
       .filter(visit => visit.kind == kind)
       .map(visit => days_between(start, visit.date))
@@ -72,9 +73,10 @@ pub fn Series.free_from(self, day: Int) -> Int? {
   if day < @next_free.size { @next_free[day] } else { none }
 }
 
-// A package may be valid for centuries. But once the dates that anyone named are past, every week
-// is alike, so a plan gains nothing by waiting a week more than the longest minimum gap.
-fn days_worth_trying(studio: Studio, course: Course, start: Date) -> Size {
+// A package may be valid for centuries. But once her notice and the dates that anyone named are
+// past, every week is alike, so a plan gains nothing by waiting a week more than the longest
+// minimum gap.
+fn days_worth_trying(studio: Studio, course: Course, start: Date, today: Date) -> Size {
   last_date = Date { year: 9999, month: 12, day: 31 }
   valid_days = studio.validity_days - days_between(course.bought_on, start)
   days_to_end = if course.big_day is some(big_day) {
@@ -87,7 +89,8 @@ fn days_worth_trying(studio: Studio, course: Course, start: Date) -> Size {
 
   var named = (studio.closed + course.trips + course.protected).map(span => span.last)
   named.extend(course.missed + course.planned.map(visit => visit.date))
-  irregular_days = max(days_between(start, named.max() else start), 0)
+  notice_left = min(course.notice_days - days_between(today, start), days)
+  irregular_days = max(max(days_between(start, named.max() else start), notice_left), 0)
 
   var longest_gap = 0, sessions = 0
   for from, bought in course.sessions {
@@ -98,7 +101,13 @@ fn days_worth_trying(studio: Studio, course: Course, start: Date) -> Size {
   min(days, irregular_days + (sessions + 1) * (longest_gap + 7))
 }
 
-fn next_free_days(board: Board, studio: Studio, course: Course, kind: Str) -> List<Int?> {
+fn next_free_days(
+  board: Board,
+  studio: Studio,
+  course: Course,
+  kind: Str,
+  today: Date,
+) -> List<Int?> {
   var first_day = 0
   for used in course.used {
     first_day =
@@ -108,7 +117,12 @@ fn next_free_days(board: Board, studio: Studio, course: Course, kind: Str) -> Li
   var next_free = List<Int?>.filled(board.days, none), next: Int? = none
   for day in reverse 0..board.days {
     visit = Visit { date: board.date_of(day), kind }
-    if day >= first_day and rules.can_book(studio, course, visit, board.start) { next = day }
+    if day >= first_day
+        and rules.can_book(studio, course, visit, today)
+        and rules.suits_her(course, visit, today) {
+      next = day
+    }
+
     next_free[day] = next
   }
 

@@ -6,13 +6,16 @@ must only panic explicitly
 
 import json { Json }
 import time { Date }
-import ./calendar { Span }
+import ./calendar { Span, Weekday }
 import ./promises {
   are_restarts_made, has_true_records, is_made_by, is_settled, is_since_restart, undoes_no_restart,
 }
 import ./studio { Kind, Studio, StudioError }
 
 pub data Visit { date: Date, kind: Kind }
+
+pub type Weekdays = List<Weekday> where not it.is_empty(), "can't be empty"
+pub type Notice = Int where it >= 0
 
 pub data Course {
   bought_on: Date,
@@ -24,6 +27,10 @@ pub data Course {
   protected: List<Span> = [],
   // It's protected too, and the course has to finish before it.
   big_day: Date? = none,
+  // She can only visit on these, or on any if it's none. She may be recovering on the others.
+  weekdays: Weekdays? = none,
+  // A new or moved visit is at least this many days after today.
+  notice_days: Notice = 0,
   used: List<Visit> = [],
   planned: List<Visit> = [],
   // The days of visits that she missed or called off. They aren't offered again.

@@ -54,6 +54,13 @@ pub fn World.restart_some_kinds(edit self, seed: Int) {
   }
 }
 
+// She may be free on only some weekdays, and may want a few days' notice.
+pub fn World.limit_her_days(edit self, seed: Int) {
+  var rng = random.stream(seed, 4)
+  if rng.chance(0.6) { @course.weekdays = rng.sample(Weekday.all, 1 + rng.below(6)) }
+  if rng.chance(0.6) { @course.notice_days = rng.below(7) }
+}
+
 fn random_studio(edit rng: random.Rng) -> Studio {
   var studio = Studio {
     recovery_days: Map(),
@@ -204,6 +211,13 @@ fn World.is_free(self, visit: Visit) -> Bool {
     and not @studio.closed_weekdays.has(Weekday.all[number % 7])
     and not is_in(@studio.closed + @course.trips, number)
     and not @course.missed.has(visit.date)
+    and @suits_her(visit)
+}
+
+fn World.suits_her(self, visit: Visit) -> Bool {
+  number = number_of(visit.date)
+  if @course.weekdays is some(hers) and not hers.has(Weekday.all[number % 7]) { return false }
+  @course.planned.has(visit) or number - number_of(@today) >= @course.notice_days
 }
 
 // Whether a visit may come after all of these, which include the used ones.

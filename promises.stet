@@ -184,6 +184,17 @@ pub spec fn are_a_pair(used: [Visit], earlier: Visit, later: Visit) -> Bool {
   }
 }
 
+// Rule 10. The course is the one from before the planning, so its planned visits are the old ones.
+pub spec fn fits_her_diary(course: Course, visit: Visit, today: Date) -> Bool {
+  is_her_weekday(course, visit.date)
+    and (course.planned.has(visit) or days_between(today, visit.date) >= course.notice_days)
+}
+
+spec fn is_her_weekday(course: Course, date: Date) -> Bool {
+  weekdays = course.weekdays else return true
+  any weekday in weekdays { Int(weekday) + 1 == date.weekday() }
+}
+
 // Every gap is between kinds that the studio offers, and is given once.
 pub spec fn has_clear_gaps(studio: Studio) -> Bool {
   every at, gap in studio.gaps {

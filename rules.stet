@@ -6,7 +6,9 @@ must only panic explicitly
 import time { Date, days_between }
 import ./calendar { Days, weekday_of }
 import ./course { Course, Visit, count_of }
-import ./promises { are_all_spaced, can_come, has_no_long_wait, heals_in_time, is_spaced }
+import ./promises {
+  are_all_spaced, can_come, fits_her_diary, has_no_long_wait, heals_in_time, is_spaced,
+}
 import ./studio { Gap, Studio }
 
 // Whether every planned visit keeps every rule. Visits that were used are facts: they bind the
@@ -97,6 +99,21 @@ pub fn can_book(studio: Studio, course: Course, visit: Visit, today: Date) -> Bo
     and not course.trips.any(trip => trip.has(visit.date))
     and not course.missed.has(visit.date)
     and not course.protected.any(span => span.is_touched(visit.date, recovery))
+}
+
+// Whether these visits may replace the course's plan, as far as her own diary goes.
+pub fn keeps_her_diary(course: Course, planned: [Visit], today: Date) -> Bool {
+  claim result == every visit in planned { fits_her_diary(course, visit, today) }
+
+  planned.all(visit => suits_her(course, visit, today))
+}
+
+// Whether her weekdays and notice allow this visit in the plan that replaces the course's.
+pub fn suits_her(course: Course, visit: Visit, today: Date) -> Bool {
+  claim result == fits_her_diary(course, visit, today)
+
+  if course.weekdays is some(weekdays) and not weekdays.has(weekday_of(visit.date)) { return false }
+  days_between(today, visit.date) >= course.notice_days or course.planned.has(visit)
 }
 
 // Whether she's still recovering from this past visit on a protected day, today or later. No plan

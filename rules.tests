@@ -101,3 +101,19 @@ test "a session that wasn't bought can't be planned" {
   expect not allows(course, [visit("peel", "2027-02-01"), visit("peel", "2027-04-01")])
   expect not allows(course, [visit("booster", "2027-02-01")])
 }
+
+test "her diary is kept by just the plans that the model accepts" {
+  var accepted = 0, refused = 0
+  for seed in 0..5_000 {
+    var world = model.random_world(seed)
+    planned = world.random_visits(seed)
+    if not world.allows(planned) { continue }
+    world.limit_her_days(seed)
+    world.course.planned = planned.filter(each => (each.date.day + seed) % 2 == 0)
+    is_allowed = world.allows(planned)
+    expect keeps_her_diary(world.course, planned, world.today) == is_allowed
+    if not is_allowed { refused += 1 } else if not planned.is_empty() { accepted += 1 }
+  }
+
+  expect accepted > 50 and refused > 50
+}

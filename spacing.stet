@@ -8,7 +8,8 @@ import ./breaches { Breach }
 import ./changes { Change }
 import ./course { Course, CourseError, Visit }
 import ./promises {
-  has_clear_gaps, has_true_records, is_past_maximum, is_settled, is_since_restart, is_too_close,
+  fits_her_diary, has_clear_gaps, has_true_records, is_past_maximum, is_settled, is_since_restart,
+  is_too_close,
 }
 import ./rules
 import ./search
@@ -51,6 +52,12 @@ pub fn plan(
   claim if succeeds { shortfall.adds_up(result.course, result.unplaced) }
   claim if succeeds {
     identical(result.course, Course { ..course, planned: result.course.planned })
+  }
+
+  // She's only booked on her weekdays, and only given a new date with the notice that she asked
+  // for.
+  claim if succeeds {
+    every visit in result.course.planned { fits_her_diary(course, visit, today) }
   }
 
   // No restart lifts the maximum gap after a visit that's still to come.
@@ -96,7 +103,8 @@ pub fn plan(
   })
 
   proposed = Course { ..course, planned }
-  if not rules.is_sound(studio, proposed, today) {
+  if not rules.is_sound(studio, proposed, today)
+      or not rules.keeps_her_diary(course, planned, today) {
     panic("the search proposed a plan that breaks a rule")
   }
 
@@ -168,6 +176,10 @@ pub fn repair(
     every visit in result.course.planned {
       not (old course).missed.has(visit.date) and not missed.has(visit.date)
     }
+  }
+
+  claim if succeeds {
+    every visit in result.course.planned { fits_her_diary(old course, visit, today) }
   }
 
   // As in a plan, no restart lifts the maximum gap after a visit that's still to come.

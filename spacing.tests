@@ -207,13 +207,16 @@ fn expect_true_statements(world: World, limits: Limits, proposal: Proposal) {
   planned = proposal.course.planned
   expect world.allows(planned)
   if proposal.is_best { expect world.score(planned) == limits.score }
+
+  // What she does next starts from this plan, so a visit that it drops would need notice again.
+  saved = World { ..world, course: proposal.course }
   if proposal.gained_by_restart > 0 {
     expect planned.size == limits.score.0
-    expect planned.size + proposal.gained_by_restart <= world.restarted().limits().score.0
+    expect planned.size + proposal.gained_by_restart <= saved.restarted().limits().score.0
   }
 
   if proposal.restart_gains_nothing and not proposal.unplaced.is_empty() {
-    expect planned.size == world.restarted().limits().score.0
+    expect planned.size == saved.restarted().limits().score.0
   }
 
   for kind, unplaced in proposal.unplaced {
@@ -308,4 +311,77 @@ test "a bride's series at the sample studio are repaired as well as the model ca
   proposal = world.proposal()
   expect proposal.is_best
   expect_true_statements(world, limits, proposal)
+}
+
+test "a visit that's already planned needs no notice, but has to be on one of her weekdays" {
+  var course = Course {
+    ..course_of([("facial", 1)]),
+    planned: [visit("facial", "2027-01-05")],
+    notice_days: 7,
+  }
+
+  expect first_plan(course).changes.is_empty()
+
+  course.weekdays = [:wednesday]
+  expect first_plan(course).course.planned == [visit("facial", "2027-01-13")]
+}
+
+test "a near day that was planned for one kind isn't given to another" {
+  course = Course {
+    ..course_of([("laser", 1), ("facial", 1)]),
+    planned: [visit("laser", "2027-01-05")],
+    protected: [span("2027-01-08")],
+    big_day: date("2027-01-09"),
+    notice_days: 5,
+  }
+
+  expect first_plan(course).course.planned.is_empty()
+}
+
+test "notice counts from today, even before the purchase, and may be of any length" {
+  (notice_days, expected) =
+    each((3, date("2027-01-04")), (4, date("2027-01-05")), (150, date("2027-05-31")))
+
+  course = Course { ..course_of([("facial", 1)]), notice_days }
+  today = date("2027-01-01")
+  expect plan(seoul_studio(), course, today).course.planned
+    == [Visit { date: expected, kind: "facial" }]
+  expect plan(
+    seoul_studio(),
+    Course { ..course, notice_days: Int.max_value() },
+    today,
+  ).course.planned.is_empty()
+}
+
+test "a plan around her weekdays and notice is as good as the model's" (seed: u32) {
+  var world = model.random_world(seed)
+  world.course.planned = world.random_visits(seed)
+  world.limit_her_days(seed)
+  limits = world.limits()
+  expect world.score(world.proposal().course.planned) == limits.score
+  expect_true_statements(world, limits, world.proposal(each(0, search.default_effort)))
+}
+
+test "the search looks far enough ahead of a long notice" (seed: u32) {
+  var world = model.quiet_world(seed)
+  world.limit_her_days(seed)
+  world.course.notice_days *= 25
+  expect world.score(world.proposal().course.planned) == world.limits().score
+}
+
+test "a restart isn't said to bring back a dropped visit that would then need notice" {
+  today = date("2027-03-02")
+  course = Course {
+    ..course_of([("laser", 2)]),
+    used: [visit("laser", "2027-01-04")],
+    planned: [visit("laser", "2027-03-03")],
+    big_day: date("2027-03-10"),
+    notice_days: 3,
+  }
+
+  var proposal = plan(seoul_studio(), course, today)
+  expect proposal.gained_by_restart == 0 and proposal.restart_gains_nothing
+
+  proposal.course.restart(today)
+  expect plan(seoul_studio(), proposal.course, today).course.planned.is_empty()
 }

@@ -329,3 +329,60 @@ test "a warning about used visits changes no exit code" with scenarios {
     expect spacing("--today 2027-01-13").stdout.count("Warning:") == 1
   })
 }
+
+fn saturday_lasers(big_day: Str) -> Text {
+  lasers.replace(`"sessions"`, `"weekdays": ["saturday"], "big_day": "` + big_day + `", "sessions"`)
+}
+
+test "visits are planned on just her weekdays" with scenarios {
+  with_tool(() => {
+    write_file("course", saturday_lasers("2027-02-26"))
+    expect spacing("--today 2027-01-04").exit_code == 0
+    expect saved_course().planned
+      == [visit("laser", "2027-01-09"), visit("laser", "2027-01-30"), visit("laser", "2027-02-20")]
+
+    write_file("course", saturday_lasers("2027-02-25"))
+    short = spacing("--today 2027-01-04")
+    expect short.exit_code == 1
+    expect saved_course().planned.size == 2 and short.stdout.count(" sat  laser") == 2
+  })
+}
+
+test "no weekdays at all, or a negative notice, is refused" with scenarios {
+  with_tool(() => {
+    (field, message) = each(
+      (`"weekdays": []`, `course: "weekdays": can't be empty`),
+      (`"notice_days": -1`, `course: "notice_days": must be at least 0`),
+    )
+
+    contents = lasers.replace(`"sessions"`, field + `, "sessions"`)
+    write_file("course", contents)
+    expect spacing("--today 2027-01-04") == refusal(message)
+    expect read_file("course") == contents
+  })
+}
+
+fn write_near_visits(notice_days: Size) {
+  write_course(Course {
+    ..course_of([("booster", 1), ("facial", 1)]),
+    planned: [visit("booster", "2027-01-11"), visit("facial", "2027-01-13")],
+    notice_days,
+    big_day: date("2027-01-19"),
+  })
+}
+
+test "a moved visit gets her notice, and one that's nearer may stay" with scenarios {
+  with_tool(() => {
+    facial = visit("facial", "2027-01-13")
+    write_near_visits(3)
+    for options in ["--today 2027-01-12 --missed 2027-01-11", "--today 2027-01-13"] {
+      expect spacing(options).exit_code == 0
+      expect saved_course().planned == [facial, visit("booster", "2027-01-15")]
+    }
+
+    write_near_visits(4)
+    short = spacing("--today 2027-01-12 --missed 2027-01-11")
+    expect short.exit_code == 1 and short.stdout.contains("Dropped: the booster on 2027-01-11.")
+    expect saved_course().planned == [facial]
+  })
+}
