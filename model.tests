@@ -304,6 +304,14 @@ pub fn World.restarted(self) -> World {
   World { ..self, course: Course { ..@course, restarted_on: days_after.max() } }
 }
 
+// The same world, if she could come on any weekday and without notice.
+pub fn World.on_any_day(self) -> World {
+  World {
+    ..self,
+    course: Course { ..@course, weekdays: Weekday.all.map(each => each), notice_days: 0 },
+  }
+}
+
 // From now on, no maximum gap runs from a used visit of this kind.
 pub fn World.forgive(edit self, kind: Str) {
   for visit in @course.used.sorted_by(visit => visit.date) {

@@ -65,11 +65,14 @@ fn notices(proposal: Proposal) -> Text {
   }
 
   if proposal.gained_by_restart > 0 {
-    gained = proposal.gained_by_restart.with_noun("more session", "more sessions")
-    lines.push("A restart would make room for {gained}.")
+    lines.push(gain("A restart", proposal.gained_by_restart))
   } else if proposal.restart_gains_nothing
       and proposal.unplaced.any((_, unplaced) => unplaced.reason.names_a_restart()) {
     lines.push("A restart would make room for no more sessions.")
+  }
+
+  if proposal.gained_by_any_day > 0 {
+    lines.push(gain("Coming on any weekday, without notice,", proposal.gained_by_any_day))
   }
 
   for breach in proposal.past_maximum {
@@ -90,6 +93,10 @@ fn notices(proposal: Proposal) -> Text {
 
   // A table of one column makes the kinds' names safe to print.
   unicode.format_table(lines.map(line => List.filled(1, line)), [])
+}
+
+fn gain(change: Str, sessions: Size) -> Text {
+  "{change} would make room for {sessions.with_noun("more session", "more sessions")}."
 }
 
 fn distance(breach: Breach) -> Text {

@@ -219,3 +219,22 @@ test "the report warns of just the used visits that the model finds too close, i
 
   expect several > 20
 }
+
+test "the report says what her weekdays and notice cost, if the model finds that they cost any" {
+  var helped = 0
+  for seed in 0..1_000 {
+    var world = model.random_world(seed)
+    world.limit_her_days(seed)
+    gained = world.on_any_day().limits().score.0 - world.limits().score.0
+    advice = lines_of(spacing.plan(world.studio, world.course, world.today), "Coming")
+    if gained > 0 {
+      more = gained.with_noun("more session")
+      expect advice == ["Coming on any weekday, without notice, would make room for {more}."]
+      helped += 1
+    } else {
+      expect advice.is_empty()
+    }
+  }
+
+  expect helped > 50
+}

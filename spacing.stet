@@ -29,6 +29,9 @@ pub data Proposal {
   gained_by_restart: Size,
   // Whether it's certain that restarting every kind would place no more sessions.
   restart_gains_nothing: Bool,
+  // How many more sessions would be placed if she came on any weekday, without notice. It too is 0
+  // unless it's certain that no more fit as things are.
+  gained_by_any_day: Size,
   // The planned waits that are longer than a maximum gap, which only a restart allows. They're in
   // order of the later visit's date, and then the earlier's.
   past_maximum: List<Breach>,
@@ -110,8 +113,8 @@ pub fn plan(
 
   is_fullest = planned.size == found.most_sessions(board)
   unplaced = shortfall.find_all(board, proposed, is_fullest)
-  may_gain = is_fullest and not unplaced.is_empty() and board.has_a_wait_running()
-  (gained_by_restart, restart_gains_nothing) = if may_gain {
+  may_gain = is_fullest and not unplaced.is_empty()
+  (gained_by_restart, restart_gains_nothing) = if may_gain and board.has_a_wait_running() {
     gain_from_restart(studio, proposed, today, effort)
   } else {
     (0, is_fullest)
@@ -123,6 +126,11 @@ pub fn plan(
     unplaced,
     gained_by_restart,
     restart_gains_nothing,
+    gained_by_any_day: if may_gain {
+      gain_from_any_day(studio, proposed, today, effort)
+    } else {
+      0
+    },
     past_maximum: breaches.past_maximum(studio, proposed),
     too_close: breaches.too_close(studio, course.used),
     clashes: course.used.filter(
@@ -144,6 +152,12 @@ fn gain_from_restart(
   board = Board.new(studio, course, today)
   found = search.best_order(board, effort)
   (found.draft.steps.size - course.planned.size, found.most_sessions(board) == course.planned.size)
+}
+
+fn gain_from_any_day(studio: Studio, course: Course, today: Date, effort: Int) -> Size {
+  if course.weekdays is none and course.notice_days == 0 { return 0 }
+  board = Board.new(studio, Course { ..course, weekdays: none, notice_days: 0 }, today)
+  search.best_order(board, effort).draft.steps.size - course.planned.size
 }
 
 // Plans again after the visits on these dates were missed or called off.

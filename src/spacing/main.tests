@@ -330,6 +330,8 @@ test "a warning about used visits changes no exit code" with scenarios {
   })
 }
 
+const weekday_line = "Coming on any weekday, without notice, would make room for 1 more session.\n"
+
 fn saturday_lasers(big_day: Str) -> Text {
   lasers.replace(`"sessions"`, `"weekdays": ["saturday"], "big_day": "` + big_day + `", "sessions"`)
 }
@@ -345,6 +347,7 @@ test "visits are planned on just her weekdays" with scenarios {
     short = spacing("--today 2027-01-04")
     expect short.exit_code == 1
     expect saved_course().planned.size == 2 and short.stdout.count(" sat  laser") == 2
+    expect short.stdout.ends_with(weekday_line)
   })
 }
 
@@ -384,5 +387,6 @@ test "a moved visit gets her notice, and one that's nearer may stay" with scenar
     short = spacing("--today 2027-01-12 --missed 2027-01-11")
     expect short.exit_code == 1 and short.stdout.contains("Dropped: the booster on 2027-01-11.")
     expect saved_course().planned == [facial]
+    expect short.stdout.ends_with(weekday_line)
   })
 }
