@@ -33,6 +33,8 @@ pub data Course {
   notice_days: Notice = 0,
   used: List<Visit> = [],
   planned: List<Visit> = [],
+  // The visits whose dates she chose. Every new plan has them among its planned visits.
+  fixed: Set<Visit> = Set(),
   // The days of visits that she missed or called off. They aren't offered again.
   missed: List<Date> = [],
   // A maximum gap doesn't count from a visit before this day.
@@ -45,6 +47,7 @@ pub Course is Json { is_saved = true }
 
 pub type CourseError =
   | no_visit(Date)
+  | not_fixed(Date)
   | in_future(Date)
   | unsettled(Visit)
   | overdrawn(Kind)
@@ -54,6 +57,7 @@ pub CourseError is Shown {
   fn text(self) -> Text {
     match self {
       :no_visit(date) => "no visit is planned on {date}"
+      :not_fixed(date) => "no visit is fixed on {date}"
       :in_future(date) => "{date} is still to come, so nothing can have happened on it"
       :unsettled(visit) => "say whether the {visit.kind} on {visit.date} was attended or missed"
       :overdrawn(kind) => "more {kind} sessions are used or planned than were bought"
@@ -103,7 +107,7 @@ pub fn Course.waiting_since(self, from: Str, to: Str) -> Date? {
 pub fn Course.attend(edit self, date: Date, today: Date) fails CourseError {
   claim succeeds == (date <= today and (old @planned).any(visit => visit.date == date))
   claim if fails { identical(self, old self) }
-  claim identical(self, Course { ..old self, used: @used, planned: @planned })
+  claim identical(self, Course { ..old self, used: @used, planned: @planned, fixed: @fixed })
 
   // That one session goes from planned to used, and no session appears or vanishes.
   claim if succeeds {
@@ -126,8 +130,16 @@ pub fn Course.attend(edit self, date: Date, today: Date) fails CourseError {
   // She never loses an appointment on another day.
   claim every visit in old @planned { visit.date == date or @planned.has(visit) }
 
+  // The visit that she came to is no longer fixed, and any other still is.
+  claim if succeeds {
+    every visit: Visit {
+      @fixed.has(visit) == ((old @fixed).has(visit) and visit != @used[@used.size - 1])
+    }
+  }
+
   at = @planned.find_where(visit => visit.date == date) else fail :no_visit(date)
   if date > today { fail :in_future(date) }
+  @fixed.swap_remove(@planned[at])
   @used.push(@planned.remove(at))
 }
 
@@ -136,15 +148,45 @@ pub fn Course.attend(edit self, date: Date, today: Date) fails CourseError {
 pub fn Course.miss(edit self, date: Date) fails CourseError {
   claim succeeds == @planned.any(visit => visit.date == date)
   claim @missed.has(date) or fails
-  claim identical(self, Course { ..old self, missed: @missed })
+  claim identical(self, Course { ..old self, missed: @missed, fixed: @fixed })
 
   // No day that she missed earlier is forgotten, and no other day is taken from her.
   claim every day: Date {
     @missed.has(day) == ((old @missed).has(day) or (succeeds and day == date))
   }
 
+  // It ends the fixing on that day, and on no other.
+  claim every visit: Visit {
+    @fixed.has(visit) == ((old @fixed).has(visit) and (fails or visit.date != date))
+  }
+
   if not @planned.any(visit => visit.date == date) { fail :no_visit(date) }
   @missed.push_unique(date)
+  @fixed.retain(visit => visit.date != date)
+}
+
+// Gives one of her sessions this date. The next plan has that visit, or is refused.
+pub fn Course.fix(edit self, visit: Visit) {
+  claim identical(self, Course { ..old self, fixed: @fixed })
+  claim every other: Visit {
+    @fixed.has(other) == ((old @fixed).has(other) or other == visit)
+  }
+
+  claim if (old @fixed).has(visit) { identical(self, old self) }
+
+  @fixed.add(visit)
+}
+
+// Makes the visit that's fixed on this date an ordinary one, which the next plan may move.
+pub fn Course.release(edit self, date: Date) fails CourseError {
+  claim succeeds == any visit in old @fixed { visit.date == date }
+  claim identical(self, Course { ..old self, fixed: @fixed })
+  claim every visit: Visit {
+    @fixed.has(visit) == ((old @fixed).has(visit) and visit.date != date)
+  }
+
+  if not @fixed.any(visit => visit.date == date) { fail :not_fixed(date) }
+  @fixed.retain(visit => visit.date != date)
 }
 
 // Lifts the maximum gaps that run from the visits she has had, so that the course can go on.

@@ -118,3 +118,19 @@ test "no restart undoes another, even if it's backdated" {
     expect course.waiting_since("laser", "laser") is none
   }
 }
+
+test "attending, missing or releasing a fixed visit ends its fixing, and no other" {
+  var course = booked_course()
+  for planned in booked_course().planned + booked_course().planned { course.fix(planned) }
+  expect course.fixed.size == 2
+
+  today = date("2027-01-04")
+  match each(0..3) {
+    0 => course.attend(today, today)
+    1 => course.miss(today)
+    else => course.release(today)
+  }
+
+  expect course.fixed.keys() == [visit("laser", "2027-01-25")]
+  expect course.release(today) fails :not_fixed(_)
+}
