@@ -11,10 +11,10 @@ pub data Series {
   kind: Kind,
   // The sessions that aren't used yet, but no more than there are days.
   left: Size,
-  // For each day, the first one from then on that the calendar, her diary and the used visits
-  // allow.
+  // For each day, the first one from then on that the calendar, her diary and the minimum gaps
+  // around her used and fixed visits allow.
   next_free: List<Int?>,
-  // The days of the old plan's visits that are still free, in order.
+  // The days of the old plan's visits that are still free, and of the fixed ones, in order.
   booked: List<Int>,
   // How this kind may follow each series.
   after: List<Spacing>,
@@ -28,26 +28,42 @@ pub data Spacing {
   due: Int?,
 }
 
+pub data Fixed { day: Int, series: Size }
+
 pub data Board {
   start: Date,
   days: Size,
   series: List<Series>,
+  // The visits that every plan has to have, in order.
+  fixed: List<Fixed>,
   // A plan scores this for each session that it places, and 1 more for each visit that it doesn't
   // move. It's enough that one more session outweighs any number of moves.
   session_worth: Int,
 }
 
-// The course has to be valid for this studio and this day.
+// The course and its fixed visits have to be valid for this studio and this day.
 pub fn Board.new(studio: Studio, course: Course, today: Date) -> Board {
   start = max(today, course.bought_on)
   days = days_worth_trying(studio, course, start, today)
-  var board = Board { start, days, series: [], session_worth: course.planned.size + 1 }
   kinds = course.sessions.keys()
+  fixed = course.fixed.map(visit => Fixed {
+    day: days_between(start, visit.date),
+    series: kinds.find(visit.kind) else panic("it was bought"),
+  })
+
+  booked = course.planned.filter(visit => not course.fixed.has(visit)) + course.fixed.keys()
+  var board = Board {
+    start,
+    days,
+    series: [],
+    fixed: fixed.sorted_by(visit => visit.day),
+    session_worth: booked.size + 1,
+  }
+
   for kind in kinds {
     next_free = next_free_days(board, studio, course, kind, today)
-    old_days = course.planned
-      .filter(visit => visit.kind == kind)
-      .map(visit => days_between(start, visit.date))
+    old_days =
+      booked.filter(visit => visit.kind == kind).map(visit => days_between(start, visit.date))
     board.series.push(Series {
       kind,
       left: min(course.bought(kind) - count_of(course.used, kind), days),
@@ -69,6 +85,26 @@ pub fn Board.has_a_wait_running(self) -> Bool {
   @series.any(series => series.after.any(spacing => spacing.due is not none))
 }
 
+// The board for finding any plan at all, without the old plan or the sessions that are of no help.
+// A visit can only help to keep a fixed one by shortening or ending a wait that has a maximum.
+pub fn Board.bare(self) -> Board {
+  var bare = copy self
+  for index, series in @series {
+    fixed_days = @fixed.filter(visit => visit.series == index).map(visit => visit.day)
+    may_help = if fixed_days.is_empty() {
+      any at, other in @series { at != index and other.after[index].due is not none }
+    } else {
+      series.after.any(spacing => spacing.max is not none)
+        or @series.any(other => other.after[index].max is not none)
+    }
+
+    if not may_help { bare.series[index].left = fixed_days.size }
+    bare.series[index].booked = fixed_days
+  }
+
+  bare
+}
+
 pub fn Series.free_from(self, day: Int) -> Int? {
   if day < @next_free.size { @next_free[day] } else { none }
 }
@@ -88,7 +124,7 @@ fn days_worth_trying(studio: Studio, course: Course, start: Date, today: Date) -
   days = max(min(valid_days, days_to_end), 0)
 
   var named = (studio.closed + course.trips + course.protected).map(span => span.last)
-  named.extend(course.missed + course.planned.map(visit => visit.date))
+  named.extend(course.missed + (course.planned + course.fixed.keys()).map(visit => visit.date))
   notice_left = min(course.notice_days - days_between(today, start), days)
   irregular_days = max(max(days_between(start, named.max() else start), notice_left), 0)
 
@@ -114,10 +150,20 @@ fn next_free_days(
       max(first_day, days_between(board.start, used.date) + studio.min_gap(used.kind, kind))
   }
 
+  var is_too_near = List.filled(board.days, false)
+  for fixed in course.fixed {
+    on = days_between(board.start, fixed.date)
+    first = max(on - studio.min_gap(kind, fixed.kind) + 1, 0)
+    for day in first..min(on + studio.min_gap(fixed.kind, kind), board.days) {
+      if day != on or fixed.kind != kind { is_too_near[day] = true }
+    }
+  }
+
   var next_free = List<Int?>.filled(board.days, none), next: Int? = none
   for day in reverse 0..board.days {
     visit = Visit { date: board.date_of(day), kind }
     if day >= first_day
+        and not is_too_near[day]
         and rules.can_book(studio, course, visit, today)
         and rules.suits_her(course, visit, today) {
       next = day

@@ -19,6 +19,8 @@ pub type Draft {
   pub readonly steps: List<Step>,
   // The position of the last step in each series.
   last_of: List<Size?>,
+  // How many of the board's fixed visits it has. It never goes past one that it lacks.
+  fixed_count: Size = 0,
 }
 
 pub fn Draft.new(board: Board) -> Draft {
@@ -33,15 +35,38 @@ pub fn Draft.followed_by(self, board: Board, series: Size, pinned_to: Int? = non
   if day < earliest { return none }
 
   var latest = pinned_to else (board.days - 1)
+  var fixed_count = @fixed_count
+  if board.fixed.get(@fixed_count) is some(fixed) {
+    if fixed.series == series and pinned_to == fixed.day {
+      fixed_count += 1
+    } else {
+      latest = min(latest, fixed.day - 1)
+    }
+  }
+
   for other in 0..@last_of.size {
     latest = min(latest, try @latest_after(board, other, series, day))
   }
 
   position = @steps.size
-  var next = Draft { steps: copy @steps + [Step { series, day, latest }], last_of: copy @last_of }
+  var next = Draft {
+    steps: copy @steps + [Step { series, day, latest }],
+    last_of: copy @last_of,
+    fixed_count,
+  }
+
   if @last_of[series] is some(previous) { next.steps[previous].successor = position }
   next.last_of[series] = position
   if next.settle(board) { next } else { none }
+}
+
+// How many more visits of this series it needs before it can be a plan.
+pub fn Draft.owed(self, board: Board, series: Size) -> Int {
+  board.fixed[@fixed_count..].count(fixed => fixed.series == series)
+}
+
+pub fn Draft.is_a_plan(self, board: Board) -> Bool {
+  every series in 0..board.series.size { @owed(board, series) == 0 }
 }
 
 // The first day on which the next visit in this series could be.

@@ -61,6 +61,17 @@ pub fn World.limit_her_days(edit self, seed: Int) {
   if rng.chance(0.6) { @course.notice_days = rng.below(7) }
 }
 
+// She fixes up to this many visits, on days that the calendar allows. They may not go together.
+pub fn World.fix_some(edit self, seed: Int, most: Int) {
+  var rng = random.stream(seed, 5)
+  for _ in 0..=rng.below(most) {
+    kind = rng.choice(@course.sessions.keys()) else return
+    visit = Visit { date: day(rng.below(@studio.validity_days + 2)), kind }
+    @course.fixed.add(visit)
+    if not @is_free(visit) and rng.chance(0.95) { @course.fixed.swap_remove(visit) }
+  }
+}
+
 fn random_studio(edit rng: random.Rng) -> Studio {
   var studio = Studio {
     recovery_days: Map(),
@@ -216,6 +227,7 @@ fn World.is_free(self, visit: Visit) -> Bool {
 
 fn World.suits_her(self, visit: Visit) -> Bool {
   number = number_of(visit.date)
+  if @course.fixed.has(visit) { return true }
   if @course.weekdays is some(hers) and not hers.has(Weekday.all[number % 7]) { return false }
   @course.planned.has(visit) or number - number_of(@today) >= @course.notice_days
 }
@@ -253,7 +265,8 @@ fn World.is_forgiven(self, earlier: Visit) -> Bool {
 }
 
 pub fn World.allows(self, planned: [Visit]) -> Bool {
-  every at, visit in planned { @may_follow(@course.used + planned[..at], visit) }
+  @course.fixed.all(visit => planned.has(visit))
+    and every at, visit in planned { @may_follow(@course.used + planned[..at], visit) }
 }
 
 // How many sessions a plan places, and then how many of the old visits it keeps.
@@ -266,11 +279,11 @@ pub fn World.score(self, planned: [Visit]) -> (Int, Int) {
 pub type Outcomes = Map<List<Int>, Int>
 
 // The best score of any plan, and the most sessions of each kind that any plan places.
-pub data Limits { score: (Int, Int), most: Map<Text, Int> }
+pub data Limits { has_a_plan: Bool, score: (Int, Int), most: Map<Text, Int> }
 
 pub fn World.limits(self) -> Limits {
   outcomes = @outcomes()
-  var limits = Limits { score: (0, 0), most: Map() }
+  var limits = Limits { has_a_plan: not outcomes.is_empty(), score: (0, 0), most: Map() }
   for placed, kept in outcomes {
     limits.score = max(limits.score, (placed.sum(), kept))
     for at, kind in @course.sessions.keys() {
@@ -376,15 +389,18 @@ data Ending { latest: List<Visit>, outcomes: Outcomes }
 fn World.outcomes(self) -> Outcomes {
   nothing = Outcomes.of_pairs([(List.filled(@course.sessions.size, 0), 0)])
   var endings: List<Ending> = [Ending { latest: latest_of(@course.used), outcomes: nothing }]
+  if not @course.fixed.all(visit => @is_free(visit)) { return Outcomes() }
   for number in number_of(@today)..number_of(@course.bought_on) + @studio.validity_days {
+    fixed = @course.fixed.filter(visit => visit.date == day(number))
     var next = List<Ending>()
     for at, kind in @course.sessions.keys() {
       visit = Visit { date: day(number), kind }
-      if @is_free(visit) {
+      if @is_free(visit) and fixed.all(other => other == visit) {
         next.append(endings.filter_map(ending => @after(ending, at, visit)))
       }
     }
 
+    if not fixed.is_empty() { endings.clear() }
     endings = @merged(endings + next, number + 1)
   }
 
@@ -458,8 +474,9 @@ fn add_outcomes(edit outcomes: Outcomes, others: Outcomes) {
 test "merging the plans that end alike gives the outcomes of listing them all" (seed: u32) {
   var world = random_world(seed)
   world.course.planned = world.random_visits(seed)
+  if each(false, true) { world.fix_some(seed, 2) }
   var listed = Outcomes()
-  for planned in world.all_plans() {
+  for planned in world.all_plans().filter(planned => world.allows(planned)) {
     placed = kinds.map(kind => Int(planned.count(visit => visit.kind == kind)))
     listed[placed] = max(world.score(planned).1, listed.get(placed) else 0)
   }

@@ -184,10 +184,17 @@ pub spec fn are_a_pair(used: [Visit], earlier: Visit, later: Visit) -> Bool {
   }
 }
 
-// Rule 10. The course is the one from before the planning, so its planned visits are the old ones.
+// Rules 9 and 10. The course is the one from before the planning, so its planned visits are the old
+// ones.
+pub spec fn is_diary_kept(course: Course, planned: [Visit], today: Date) -> Bool {
+  (every visit in course.fixed { planned.has(visit) })
+    and every visit in planned { fits_her_diary(course, visit, today) }
+}
+
 pub spec fn fits_her_diary(course: Course, visit: Visit, today: Date) -> Bool {
-  is_her_weekday(course, visit.date)
-    and (course.planned.has(visit) or days_between(today, visit.date) >= course.notice_days)
+  course.fixed.has(visit)
+    or (is_her_weekday(course, visit.date)
+      and (course.planned.has(visit) or days_between(today, visit.date) >= course.notice_days))
 }
 
 spec fn is_her_weekday(course: Course, date: Date) -> Bool {

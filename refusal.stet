@@ -3,8 +3,10 @@
 pub module
 
 import time { Date, days_between }
+import ./board { Board }
 import ./course { Course, Visit, count_of }
 import ./promises { can_come, heals_in_time }
+import ./search
 import ./studio { Studio }
 
 // A fixed visit that's at fault. No plan is made until it's released, or the obstacle is gone.
@@ -23,26 +25,31 @@ pub type Obstacle =
   | big_day
   // It's within the minimum gap after this visit, which is used or fixed.
   | too_close(earlier: Visit, minimum: Int)
+  // No plan that keeps the earlier fixed visits leads up to it within the maximum gaps.
+  | out_of_reach
+  // The search found no such plan, but ran out of effort before it could rule one out.
+  | not_found
 
 pub Refusal is Shown {
   fn text(self) -> Text {
-    "the {@visit.kind} fixed on {@visit.date} can't be kept: {explain(@obstacle)}"
-  }
-}
+    fixed = "the {@visit.kind} fixed on {@visit.date}"
+    reason: Text = match @obstacle {
+      :not_in_package => "the package has no such treatment"
+      :none_left => "no session of that kind is left for it"
+      :in_the_past => "that day has passed"
+      :outside_validity => "the package isn't valid that day"
+      :closed => "the studio is closed that day"
+      :away => "she's on a trip that day"
+      :missed => "a visit was missed or called off that day"
+      :protected_day => "it or its recovery touches a protected day"
+      :big_day => "it and its recovery have to be over before the big day"
+      :too_close(earlier, minimum) =>
+        "it's too close to the {earlier.kind} on {earlier.date}, where the minimum gap is {minimum}"
+      :out_of_reach => "no plan leads up to it within the maximum gaps"
+      :not_found => return "the search was cut short before it found a plan that keeps {fixed}"
+    }
 
-fn explain(obstacle: Obstacle) -> Text {
-  match obstacle {
-    :not_in_package => "the package has no such treatment"
-    :none_left => "no session of that kind is left for it"
-    :in_the_past => "that day has passed"
-    :outside_validity => "the package isn't valid that day"
-    :closed => "the studio is closed that day"
-    :away => "she's on a trip that day"
-    :missed => "a visit was missed or called off that day"
-    :protected_day => "it or its recovery touches a protected day"
-    :big_day => "it and its recovery have to be over before the big day"
-    :too_close(earlier, minimum) =>
-      "it's too close to the {earlier.kind} on {earlier.date}, where the minimum gap is {minimum}"
+    "{fixed} can't be kept: {reason}"
   }
 }
 
@@ -70,6 +77,24 @@ internal fn validate(studio: Studio, course: Course, today: Date) fails Refusal 
       }
     }
   }
+}
+
+// The earliest fixed visit for which no plan is found, along with those before it. The later ones
+// are left out, since a plan that's cut off after any visit is still sound.
+internal fn first_unreached(studio: Studio, course: Course, today: Date, effort: Int) -> Refusal {
+  claim course.fixed.has(result.visit)
+
+  var so_far = Course { ..course, fixed: Set() }
+  for visit in course.fixed.keys().sorted_by(visit => visit.date) {
+    so_far.fix(visit)
+    match search.any_order(Board.new(studio, so_far, today), effort) {
+      :found(_) => {}
+      :impossible => return Refusal { visit, obstacle: :out_of_reach }
+      :cut_short => return Refusal { visit, obstacle: :not_found }
+    }
+  }
+
+  panic("the last of those searches is the one that found no plan")
 }
 
 fn in_the_calendar(studio: Studio, course: Course, visit: Visit, today: Date) -> Obstacle? {

@@ -49,3 +49,9 @@ test "the visit that's fixed once her sessions have run out is the one at fault"
     obstacle: :none_left,
   }
 }
+
+test "a search that's cut short doesn't say that the visit can't be kept" {
+  refused = Refusal { visit: visit("laser", "2027-04-03"), obstacle: :not_found }
+  expect "{refused}"
+    == "the search was cut short before it found a plan that keeps the laser fixed on 2027-04-03"
+}

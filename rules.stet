@@ -103,15 +103,17 @@ pub fn can_book(studio: Studio, course: Course, visit: Visit, today: Date) -> Bo
 
 // Whether these visits may replace the course's plan, as far as her own diary goes.
 pub fn keeps_her_diary(course: Course, planned: [Visit], today: Date) -> Bool {
-  claim result == every visit in planned { fits_her_diary(course, visit, today) }
+  claim result == promises.is_diary_kept(course, planned, today)
 
-  planned.all(visit => suits_her(course, visit, today))
+  course.fixed.all(visit => planned.has(visit))
+    and planned.all(visit => suits_her(course, visit, today))
 }
 
 // Whether her weekdays and notice allow this visit in the plan that replaces the course's.
 pub fn suits_her(course: Course, visit: Visit, today: Date) -> Bool {
   claim result == fits_her_diary(course, visit, today)
 
+  if course.fixed.has(visit) { return true }
   if course.weekdays is some(weekdays) and not weekdays.has(weekday_of(visit.date)) { return false }
   days_between(today, visit.date) >= course.notice_days or course.planned.has(visit)
 }

@@ -34,33 +34,73 @@ data Candidate {
   finish: Int,
 }
 
-type Search { outlooks: List<Outlook>, best: Draft, best_score: Int = 0, work: Int = 0 }
+pub type Attempt = found(Draft) | impossible | cut_short
 
-pub fn best_order(board: Board, effort: Int) -> Found {
-  outlooks = List.filled_by(board.series.size, series => Outlook.new(board, series))
-  var search = Search { outlooks, best: Draft.new(board) }
-  search.keep_what_stands(board)
-  root = search.assess(board, Draft.new(board), 0, board.series.map(series => series.left))
-  var ceiling = root.ceiling, width = (effort / effort_for_each_draft).clamp(1, first_width)
-  while search.best_score < ceiling {
-    set_aside = search.pass(board, root, width)
-    ceiling = min(ceiling, max(set_aside, search.best_score))
-    if search.work > effort / widening { break }
-    width *= widening
+type Search {
+  outlooks: List<Outlook>,
+  // Whether the first plan will do.
+  takes_any: Bool,
+  // It's empty until a plan is found.
+  best: Draft,
+  best_score: Int = 0,
+  work: Int = 0,
+}
+
+// Returns none if it finds no plan that keeps the fixed visits.
+pub fn best_order(board: Board, effort: Int) -> Found? {
+  var start = what_stands(board)
+  if not start.is_a_plan(board) {
+    :found(draft) = any_order(board, effort) else return none
+    start = draft
   }
 
+  var search = Search.new(board, start, takes_any: false)
+  ceiling = search.widen(board, effort)
   Found { draft: search.best, score: search.best_score, ceiling }
 }
 
-// Starts from the old visits that still keep the rules, so that however little effort there is, a
-// sound plan is only ever changed for a better one.
-fn Search.keep_what_stands(edit self, board: Board) {
-  var old_visits = List<(Int, Size)>()
+// Looks for any plan at all, which takes far less work than finding the best or ruling one out.
+pub fn any_order(board: Board, effort: Int) -> Attempt {
+  bare = board.bare()
+  var search = Search.new(bare, Draft.new(bare), takes_any: true)
+  ceiling = search.widen(bare, effort)
+  if search.best.is_a_plan(bare) { return :found(search.best) }
+  if ceiling == 0 { :impossible } else { :cut_short }
+}
+
+// The old visits that still keep the rules. The search starts from them, so that however little
+// effort there is, a sound plan is only ever changed for a better one.
+fn what_stands(board: Board) -> Draft {
+  var old_visits = List<(Int, Size)>(), draft = Draft.new(board)
   for index, series in board.series { old_visits.extend(series.booked.map(day => (day, index))) }
   for (day, series) in old_visits.sorted() {
-    @best = @best.followed_by(board, series, day) else continue
-    @best_score += board.session_worth + 1
+    longer = draft.followed_by(board, series, day) else continue
+    needed = longer.steps.count(step => step.series == series) + longer.owed(board, series)
+    if needed <= board.series[series].left { draft = longer }
   }
+
+  draft
+}
+
+fn Search.new(board: Board, take start: Draft, takes_any: Bool) -> Search {
+  outlooks = List.filled_by(board.series.size, series => Outlook.new(board, series))
+  kept = start.steps.count(step => board.series[step.series].booked.has(step.day))
+  best_score = start.steps.size * board.session_worth + kept
+  Search { outlooks, takes_any, best: start, best_score }
+}
+
+// Makes wider and wider passes, and returns the most that any plan could score.
+fn Search.widen(edit self, board: Board, effort: Int) -> Int {
+  root = @assess(board, Draft.new(board), 0, board.series.map(series => series.left)) else return 0
+  var ceiling = root.ceiling, width = (effort / effort_for_each_draft).clamp(1, first_width)
+  while @best_score < ceiling {
+    set_aside = @pass(board, root, width)
+    ceiling = min(ceiling, max(set_aside, @best_score))
+    if @work > effort / widening or (@takes_any and @best_score > 0) { break }
+    width *= widening
+  }
+
+  ceiling
 }
 
 // Returns the highest ceiling among the drafts that it had no room for.
@@ -72,7 +112,11 @@ fn Search.pass(edit self, board: Board, root: Candidate, width: Int) -> Int {
     for parent in layer {
       for (series, pinned_to) in next_visits(board, parent) {
         child = @extend(board, parent, series, pinned_to) else continue
-        @consider(child)
+        if child.draft.is_a_plan(board) {
+          @consider(child)
+          if @takes_any { return root.ceiling }
+        }
+
         if child.ceiling > max(child.score, to_beat) { next.push(child) }
       }
     }
@@ -133,26 +177,31 @@ fn lateness(draft: Draft) -> (Int, Int) {
   (draft.steps.last()?.day else 0, draft.steps.sum(step => step.day))
 }
 
+// Returns none if the draft can never become a plan.
 fn Search.assess(
   self,
   board: Board,
   take draft: Draft,
   score: Int,
   take left: List<Size>,
-) -> Candidate {
+) -> Candidate? {
   var ready = List.filled(left.size, 0), ceiling = score, finish = 0
   for series in 0..left.size {
-    if left[series] == 0 { continue }
+    var best = 0
 
     // Only its own maximum can end a series for good. One from another kind can be started afresh.
-    if draft.earliest(board, series) is some(first)
+    if left[series] > 0
+        and draft.earliest(board, series) is some(first)
         and draft.latest_after(board, series, series, first) is some(last) {
       ready[series] = first
-      ceiling += @outlooks[series].best(left[series], first, last)
+      best = @outlooks[series].best(left[series], first, last)
       finish = max(finish, first + (left[series] - 1) * board.series[series].after[series].min)
     } else {
       left[series] = 0
     }
+
+    if best < draft.owed(board, series) * board.session_worth { return none }
+    ceiling += best
   }
 
   Candidate { draft, score, left, ready, ceiling, finish }

@@ -11,6 +11,7 @@ import ./promises {
   fits_her_diary, has_clear_gaps, has_true_records, is_past_maximum, is_settled, is_since_restart,
   is_too_close,
 }
+import ./refusal { Refusal }
 import ./rules
 import ./search
 import ./shortfall { Shortfall }
@@ -50,7 +51,7 @@ pub fn plan(
   course: Course,
   today: Date,
   effort: Int = search.default_effort,
-) -> Proposal fails CourseError | StudioError {
+) -> Proposal fails CourseError | StudioError | Refusal {
   claim if succeeds { rules.is_sound(studio, result.course, today) }
   claim if succeeds { shortfall.adds_up(result.course, result.unplaced) }
   claim if succeeds {
@@ -98,9 +99,11 @@ pub fn plan(
 
   studio.validate()
   course.validate(studio, today)
+  refusal.validate(studio, course, today)
 
   board = Board.new(studio, course, today)
   found = search.best_order(board, effort)
+    else fail refusal.first_unreached(studio, course, today, effort)
   planned = found.draft.steps.map(step => {
     Visit { date: board.date_of(step.day), kind: board.series[step.series].kind }
   })
@@ -150,14 +153,15 @@ fn gain_from_restart(
 ) -> (Size, Bool) {
   course.restart(today)
   board = Board.new(studio, course, today)
-  found = search.best_order(board, effort)
+  found = search.best_order(board, effort) else panic("a sound plan is never refused")
   (found.draft.steps.size - course.planned.size, found.most_sessions(board) == course.planned.size)
 }
 
 fn gain_from_any_day(studio: Studio, course: Course, today: Date, effort: Int) -> Size {
   if course.weekdays is none and course.notice_days == 0 { return 0 }
   board = Board.new(studio, Course { ..course, weekdays: none, notice_days: 0 }, today)
-  search.best_order(board, effort).draft.steps.size - course.planned.size
+  found = search.best_order(board, effort) else panic("a sound plan is never refused")
+  found.draft.steps.size - course.planned.size
 }
 
 // Plans again after the visits on these dates were missed or called off.
@@ -167,7 +171,7 @@ pub fn repair(
   missed: [Date],
   today: Date,
   effort: Int = search.default_effort,
-) -> Proposal fails CourseError | StudioError {
+) -> Proposal fails CourseError | StudioError | Refusal {
   claim if succeeds { rules.is_sound(studio, result.course, today) }
   claim if succeeds { shortfall.adds_up(result.course, result.unplaced) }
   claim if succeeds { missed.all(date => result.course.missed.has(date)) }

@@ -390,3 +390,94 @@ test "a restart isn't said to bring back a dropped visit that would then need no
   proposal.course.restart(today)
   expect plan(seoul_studio(), proposal.course, today).course.planned.is_empty()
 }
+
+// The proposal, unless it's refused. Then the model has to agree with what the refusal says.
+fn checked_proposal(world: World, limits: Limits, effort: Int) -> Proposal? {
+  proposal = world.proposal(effort) catch Refusal(refused) {
+    expect world.course.fixed.has(refused.visit)
+    if refused.obstacle is :not_found {
+      expect effort < search.default_effort
+    } else {
+      expect not limits.has_a_plan
+    }
+
+    if refused.obstacle is :out_of_reach {
+      expect world.fixed_through(refused.visit.date.day_number() - 1).limits().has_a_plan
+      expect not world.fixed_through(refused.visit.date.day_number()).limits().has_a_plan
+    }
+
+    return none
+  }
+
+  expect world.allows(proposal.course.planned)
+  if proposal.is_best { expect world.score(proposal.course.planned) == limits.score }
+  proposal
+}
+
+fn World.fixed_through(self, last_day: Int) -> World {
+  fixed = @course.fixed.filter(each => each.date.day_number() <= last_day)
+  World { ..self, course: Course { ..@course, fixed } }
+}
+
+test "a plan around fixed visits is as good as the model's, and is refused only if it has none" {
+  var kept = 0, out_of_reach = 0
+  for seed in 0..3_000 {
+    var world = model.random_world(seed)
+    world.course.planned = world.random_visits(seed)
+    if seed % 2 == 0 { world.limit_her_days(seed) }
+    world.fix_some(seed, 3)
+    limits = world.limits()
+    _ = checked_proposal(world, limits, 0)
+    if checked_proposal(world, limits, search.default_effort) is some(proposal) {
+      expect proposal.is_best
+      if not world.course.fixed.is_empty() { kept += 1 }
+    } else if world.restarted().limits().has_a_plan {
+      out_of_reach += 1
+    }
+  }
+
+  expect kept > 500 and out_of_reach > 50
+}
+
+fn long_world_with_diary(seed: Int) -> World {
+  var world = model.long_world(seed)
+  if seed % 2 == 0 { world = after_a_miss(world, seed) }
+  if seed % 3 == 0 { world.limit_her_days(seed) }
+  world.fix_some(seed, 3)
+  world
+}
+
+test "a long series around fixed visits gets the model's most sessions and fewest moves" {
+  set_time_limit(120s)
+  world = long_world_with_diary(each(0..40))
+  limits = world.limits()
+  if checked_proposal(world, limits, search.default_effort) is some(proposal) {
+    expect world.score(proposal.course.planned) == limits.score
+  }
+}
+
+test "a search around fixed visits that's cut short refuses no saved plan, and says nothing false" (
+  seed: u32,
+) {
+  set_time_limit(120s)
+  var world = long_world_with_diary(seed)
+  limits = world.limits()
+  _ = checked_proposal(world, limits, 0)
+  world.course = (checked_proposal(world, limits, little_effort) else return).course
+  again = world.proposal(effort: 0).course.planned
+  expect again == world.course.planned or again.size > world.course.planned.size
+}
+
+test "the search looks as far ahead as a fixed visit, and beyond it" (seed: u32) {
+  var world = model.quiet_world(seed)
+  world.course.fix(Visit {
+    date: world.today.plus_days(seed % 180) else panic("it's soon"),
+    kind: "a",
+  })
+
+  world.studio.closed_weekdays = []
+  limits = world.limits()
+  if checked_proposal(world, limits, search.default_effort) is some(proposal) {
+    expect proposal.is_best
+  }
+}
