@@ -11,6 +11,8 @@ pub data Series {
   kind: Kind,
   // The sessions that aren't used yet, but no more than there are days.
   left: Size,
+  // No plan may place fewer. It's for asking whether that many could fit.
+  least: Size = 0,
   // For each day, the first one from then on that the calendar, her diary and the minimum gaps
   // around her used and fixed visits allow.
   next_free: List<Int?>,
@@ -98,7 +100,7 @@ pub fn Board.bare(self) -> Board {
         or @series.any(other => other.after[index].max is not none)
     }
 
-    if not may_help { bare.series[index].left = fixed_days.size }
+    if not may_help and series.least == 0 { bare.series[index].left = fixed_days.size }
     bare.series[index].booked = fixed_days
   }
 

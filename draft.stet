@@ -60,9 +60,13 @@ pub fn Draft.followed_by(self, board: Board, series: Size, pinned_to: Int? = non
   if next.settle(board) { next } else { none }
 }
 
+pub fn Draft.count_of(self, series: Size) -> Size { @steps.count(step => step.series == series) }
+
 // How many more visits of this series it needs before it can be a plan.
 pub fn Draft.owed(self, board: Board, series: Size) -> Int {
-  board.fixed[@fixed_count..].count(fixed => fixed.series == series)
+  fixed = board.fixed[@fixed_count..].count(visit => visit.series == series)
+  least = board.series[series].least
+  if least == 0 { fixed } else { max(fixed, least - @count_of(series)) }
 }
 
 pub fn Draft.is_a_plan(self, board: Board) -> Bool {

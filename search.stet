@@ -75,7 +75,7 @@ fn what_stands(board: Board) -> Draft {
   for index, series in board.series { old_visits.extend(series.booked.map(day => (day, index))) }
   for (day, series) in old_visits.sorted() {
     longer = draft.followed_by(board, series, day) else continue
-    needed = longer.steps.count(step => step.series == series) + longer.owed(board, series)
+    needed = longer.count_of(series) + longer.owed(board, series)
     if needed <= board.series[series].left { draft = longer }
   }
 

@@ -5,10 +5,13 @@ pub module
 import ./board { Board, Series }
 import ./course { Course, Visit, count_of }
 import ./outlook { Outlook }
+import ./search
 import ./studio { Kind }
 
 pub data Shortfall { count: Size, reason: Reason }
 
+// Each takes her weekdays, her notice and her fixed visits as given. So a kind that's "alone" still
+// shares the plan with the fixed visits, and with any that they need ahead of them.
 pub type Reason =
   // The maximum gap from this used visit runs out before the first free day. A restart lifts it.
   | overdue(Visit)
@@ -17,7 +20,8 @@ pub type Reason =
   // It could only take the place of another session.
   | crowded
   // More would fit alone but for the maximum gap from this used visit. If that's of another kind,
-  // giving it again wouldn't add a session. A restart lifts the gap.
+  // giving it again wouldn't add a session, or the gap leads up to a fixed visit. A restart lifts
+  // it.
   | held_back(Visit)
   // The search found no place for it, but ran out of effort before it could rule one out.
   | not_found
@@ -30,7 +34,12 @@ pub fn Reason.names_a_restart(self) -> Bool {
 }
 
 // `is_fullest` says whether the course's plan is known to place as many sessions as any could.
-internal fn find_all(board: Board, course: Course, is_fullest: Bool) -> Map<Kind, Shortfall> {
+internal fn find_all(
+  board: Board,
+  course: Course,
+  is_fullest: Bool,
+  effort: Int,
+) -> Map<Kind, Shortfall> {
   claim adds_up(course, result)
 
   var shortfalls = Map<Kind, Shortfall>()
@@ -42,7 +51,7 @@ internal fn find_all(board: Board, course: Course, is_fullest: Bool) -> Map<Kind
     if tally.unplaced > 0 {
       shortfalls[kind] = Shortfall {
         count: tally.unplaced,
-        reason: reason_for(board, course, kind, is_fullest),
+        reason: reason_for(board, course, kind, is_fullest, effort),
       }
     }
   }
@@ -61,7 +70,7 @@ pub spec fn adds_up(course: Course, unplaced: Map<Kind, Shortfall>) -> Bool {
     }
 }
 
-fn reason_for(board: Board, course: Course, kind: Str, is_fullest: Bool) -> Reason {
+fn reason_for(board: Board, course: Course, kind: Str, is_fullest: Bool, effort: Int) -> Reason {
   index = board.series.find_where(series => series.kind == kind) else panic("it was bought")
   series = board.series[index]
   first = series.free_from(0) else return :no_time
@@ -71,6 +80,10 @@ fn reason_for(board: Board, course: Course, kind: Str, is_fullest: Bool) -> Reas
     if is_final and series.after[other].due is some(due) and due < first {
       return :overdue(start_of_wait(course, earlier.kind, kind))
     }
+  }
+
+  if not board.fixed.is_empty() {
+    return reason_around_fixed(board, course, index, is_fullest, effort / board.series.size)
   }
 
   outlook = Outlook.new(board, index)
@@ -87,6 +100,36 @@ fn reason_for(board: Board, course: Course, kind: Str, is_fullest: Bool) -> Reas
     else panic("it has one for itself")
   if planned < room_by(board, series, outlook, series.after[soonest].due) { return :crowded }
   :held_back(start_of_wait(course, board.series[soonest].kind, kind))
+}
+
+// A fixed visit may need others ahead of it, which an outlook knows nothing of. So this searches
+// for a plan with one more of the series, and then again as each kind is restarted, its own first.
+fn reason_around_fixed(
+  take board: Board,
+  course: Course,
+  index: Size,
+  is_fullest: Bool,
+  effort: Int,
+) -> Reason {
+  board.series[index].least = count_of(course.planned, board.series[index].kind) + 1
+  match search.any_order(board, effort) {
+    :found(_) => return if is_fullest { :crowded } else { :not_found }
+    :cut_short => return :not_found
+    :impossible => {}
+  }
+
+  for from in List.filled_by(board.series.size, at => at).sorted_by(at => at != index) {
+    to = board.series.find_where(series => series.after[from].due is not none) else continue
+    used = start_of_wait(course, board.series[from].kind, board.series[to].kind)
+    for edit series in board.series { series.after[from].due = none }
+    match search.any_order(board, effort) {
+      :found(_) => return :held_back(used)
+      :cut_short => return :not_found
+      :impossible => {}
+    }
+  }
+
+  :no_time
 }
 
 // How many of a series would fit alone, if the next of them couldn't be after this day.

@@ -115,7 +115,7 @@ pub fn plan(
   }
 
   is_fullest = planned.size == found.most_sessions(board)
-  unplaced = shortfall.find_all(board, proposed, is_fullest)
+  unplaced = shortfall.find_all(board, proposed, is_fullest, effort)
   may_gain = is_fullest and not unplaced.is_empty()
   (gained_by_restart, restart_gains_nothing) = if may_gain and board.has_a_wait_running() {
     gain_from_restart(studio, proposed, today, effort)

@@ -226,7 +226,13 @@ fn expect_true_statements(world: World, limits: Limits, proposal: Proposal) {
 
   for kind, unplaced in proposal.unplaced {
     placed = planned.count(each => each.kind == kind)
+    has_fixed = not world.course.fixed.is_empty()
     match unplaced.reason {
+      :no_time if has_fixed => expect world.restarted().limits().most[kind] <= placed
+      :held_back(used) if has_fixed => {
+        expect limits.most[kind] <= placed and is_in_the_way(world, used, kind, placed)
+      }
+      :not_found if has_fixed => {}  // Finding the reason takes searches that may be cut short too.
       :overdue(used) => expect limits.most[kind] == 0 and world.waits_after(used, kind)
       :no_time => {
         expect limits.most[kind] <= placed
@@ -245,6 +251,22 @@ fn expect_true_statements(world: World, limits: Limits, proposal: Proposal) {
       }
       :not_found => expect not proposal.is_best
     }
+  }
+}
+
+// Whether restarting this visit's kind lets more than `placed` of `kind` fit, either alone or on
+// top of restarts that weren't enough.
+fn is_in_the_way(world: World, used: Visit, kind: Str, placed: Int) -> Bool {
+  kinds = world.course.sessions.keys()
+  kinds.any(to => world.waits_after(used, to)) and any choice in 0..(1 << kinds.size) {
+    var before = copy world
+    for at, other in kinds {
+      if ((choice >> at) & 1) == 1 { before.forgive(other) }
+    }
+
+    var after = copy before
+    after.forgive(used.kind)
+    before.limits().most[kind] <= placed < after.limits().most[kind]
   }
 }
 
@@ -409,8 +431,7 @@ fn checked_proposal(world: World, limits: Limits, effort: Int) -> Proposal? {
     return none
   }
 
-  expect world.allows(proposal.course.planned)
-  if proposal.is_best { expect world.score(proposal.course.planned) == limits.score }
+  expect_true_statements(world, limits, proposal)
   proposal
 }
 
@@ -430,6 +451,7 @@ test "a plan around fixed visits is as good as the model's, and is refused only 
     _ = checked_proposal(world, limits, 0)
     if checked_proposal(world, limits, search.default_effort) is some(proposal) {
       expect proposal.is_best
+      expect not proposal.unplaced.any((_, unplaced) => unplaced.reason == :not_found)
       if not world.course.fixed.is_empty() { kept += 1 }
     } else if world.restarted().limits().has_a_plan {
       out_of_reach += 1
@@ -480,4 +502,33 @@ test "the search looks as far ahead as a fixed visit, and beyond it" (seed: u32)
   if checked_proposal(world, limits, search.default_effort) is some(proposal) {
     expect proposal.is_best
   }
+}
+
+test "a session can't take the place of a visit that a fixed one needs, until a restart" {
+  today = date("2027-02-15")
+  var course = Course {
+    ..course_of([("laser", 3), ("peel", 1)]),
+    used: [visit("laser", "2027-01-04")],
+    fixed: Set.of([visit("laser", "2027-04-03")]),
+    trips: [span("2027-02-22..2027-04-02")],
+    big_day: date("2027-04-10"),
+  }
+
+  // A laser on 17 or 18 February leaves no day for the peel.
+  expect plan(seoul_studio(), course, today).unplaced.get("peel")
+    == Shortfall { count: 1, reason: :held_back(course.used[0]) }
+
+  course.restart(today)
+  expect plan(seoul_studio(), course, today).unplaced.values()
+    == [Shortfall { count: 1, reason: :crowded }]
+}
+
+test "a session isn't said to be able to take the place of a fixed visit" {
+  course = Course {
+    ..course_of([("laser", 1), ("peel", 1)]),
+    fixed: Set.of([visit("laser", "2027-01-05")]),
+    big_day: date("2027-01-16"),
+  }
+
+  expect first_plan(course).unplaced.get("peel") == Shortfall { count: 1, reason: :no_time }
 }
