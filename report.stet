@@ -5,7 +5,6 @@ pub module
 import unicode
 import ./breaches { Breach }
 import ./calendar { weekday_of }
-import ./changes { Change }
 import ./course { Course, Visit, count_of }
 import ./shortfall { Reason, Shortfall }
 import ./spacing { Proposal }
@@ -24,23 +23,26 @@ fn schedule(proposal: Proposal) -> Text {
       "{visit.date} {weekday_of(visit.date).name[..3]}",
       visit.kind,
       "{count_of(visits[..=at], visit.kind)} of {course.bought(visit.kind)}",
-      if at < course.used.size { "used" } else { status(visit, proposal.changes) },
+      if at < course.used.size { "used" } else { status(visit, proposal) },
     ])
   }
 
   unicode.format_table(rows, [])
 }
 
-fn status(visit: Visit, changes: [Change]) -> Text {
-  for change in changes {
+fn status(visit: Visit, proposal: Proposal) -> Text {
+  is_fixed = proposal.course.fixed.has(visit)
+  for change in proposal.changes {
     match change {
-      :added(added) => if added == visit { return "new" }
-      :moved(from, to) => if to == visit { return "moved from {from}" }
+      :added(added) => if added == visit and not is_fixed { return "new" }
+      :moved(from, to) => if to == visit {
+        return if is_fixed { "fixed, moved from {from}" } else { "moved from {from}" }
+      }
       :dropped(_) => {}
     }
   }
 
-  "planned"
+  if is_fixed { "fixed" } else { "planned" }
 }
 
 fn totals(course: Course) -> Text {

@@ -1,5 +1,5 @@
 // spacing STUDIO COURSE [--attended DATE]... [--missed DATE]... [--restart]
-//   [--restart-kind KIND]...
+//   [--restart-kind KIND]... [--release DATE]... [--fix DATE=KIND]...
 //
 // Records what has happened, plans the rest of the course, saves it and prints it.
 import cli
@@ -9,7 +9,7 @@ import spacing { Proposal }
 import system
 import time { Date }
 import zone
-import spacing/course { Course }
+import spacing/course { Course, Visit }
 import spacing/report
 import spacing/studio { Studio }
 
@@ -21,6 +21,8 @@ data Options {
   missed: List<Date>,        // she missed the visit on this date, or can't come to it
   restart: Bool,             // stop counting maximum gaps from the visits that she's had
   restart_kind: List<Text>,  // the same, for just her visits of this kind
+  release: List<Date>,       // let the visit that's fixed on this date be moved again
+  fix: List<Fixing>,         // give a session of this kind this date, and plan the rest around it
   today: Date?,              // plan from this date, in place of the clock's
   dry_run: Bool,             // print the plan without saving it
 }
@@ -31,7 +33,22 @@ Options is cli.Cli {
   attended as "--attended DATE",
   missed as "--missed DATE",
   restart_kind as "--restart-kind KIND",
+  release as "--release DATE",
+  fix as "--fix DATE=KIND",
   today as "--today DATE"
+}
+
+data Fixing { visit: Visit }
+
+Fixing is Shown, FromText {
+  misfit = "must be a date and a kind, as in 2027-04-28=facial"
+
+  fn text(self) -> Text { "{@visit.date}={@visit.kind}" }
+
+  fn read(text: Str) -> Fixing? {
+    (date, kind) = text.cut('=')
+    Fixing { visit: Visit { date: try Date.read(date), kind: try kind } }
+  }
 }
 
 type BadFile { name: Text, problem: json.Error }
@@ -68,14 +85,21 @@ fn propose(options: Options, studio: Studio, course_json: [u8], today: Date) -> 
     Course.restart never called and Course.restart_kind never called
   }
 
+  // Missing or releasing a date never undoes a fixing that the same run asks for.
+  claim before Course.miss(_, _) { Course.fix never called and Course.release never called }
+  claim before Course.release(_, _) { Course.fix never called }
+
   var course = json.decode_strict<Course>(course_json) catch problem {
     fail BadFile { name: "{options.course}", problem }
   }
 
   for date in options.attended { course.attend(date, today) }
+  for date in options.missed { course.miss(date) }
   if options.restart { course.restart(today) }
   for kind in options.restart_kind { course.restart_kind(kind, today) }
-  spacing.repair(studio, course, options.missed, today)
+  for date in options.release { course.release(date) }
+  for fixing in options.fix { course.fix(fixing.visit) }
+  spacing.plan(studio, course, today)
 }
 
 fn report_error(exit_code: u8, message: Str) -> u8 {

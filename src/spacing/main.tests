@@ -390,3 +390,135 @@ test "a moved visit gets her notice, and one that's nearer may stay" with scenar
     expect short.stdout.ends_with(weekday_line)
   })
 }
+
+test "a visit that she fixes needs neither her weekday nor her notice" with scenarios {
+  with_tool(() => {
+    write_course(Course {
+      ..course_of([("laser", 2)]),
+      used: [visit("laser", "2027-01-04")],
+      planned: [visit("laser", "2027-02-15")],
+      weekdays: [:monday, :friday],
+      notice_days: 3,
+    })
+
+    late = spacing("--today 2027-02-16 --missed 2027-02-15")
+    expect late.exit_code == 1
+    expect late.stdout.ends_with("A restart would make room for 1 more session.\n{weekday_line}")
+
+    fixed = spacing("--today 2027-02-16 --fix 2027-02-17=laser")
+    expect fixed.exit_code == 0 and fixed.stdout.contains("2027-02-17 wed  laser  2 of 2  fixed\n")
+    expect fixed.stdout.ends_with("laser       2     1        1         0\n")
+
+    came = spacing("--today 2027-02-17 --attended 2027-02-17")
+    expect came.exit_code == 0 and came.stdout.contains("2027-02-17 wed  laser  2 of 2  used\n")
+    expect saved_course().fixed.is_empty()
+  })
+}
+
+test "fixing a visit moves just that one, and releasing it moves none" with scenarios {
+  with_tool(() => {
+    write_file("course", samples.bride_json)
+    _ = spacing("--today 2027-01-04")
+    before = saved_course().planned
+    first = spacing("--today 2027-01-04 --fix 2027-04-28=facial")
+    after = saved_course().planned
+    [gone] = before.filter(each => not after.has(each)) else panic("just one visit moves")
+    expect first.exit_code == 0 and gone.kind == "facial"
+
+    moved = "fixed, moved from {gone.date}"
+    expect first.stdout.contains("2027-04-28 wed  facial   5 of 5  {moved}\n")
+
+    saved = read_file("course")
+    for option in ["", " --fix 2027-04-28=facial"] {
+      expect spacing("--today 2027-01-04{option}").stdout == first.stdout.replace(moved, "fixed")
+      expect read_file("course") == saved
+    }
+
+    expect spacing("--today 2027-01-04 --release 2027-04-28").stdout
+      == first.stdout.replace(moved, "planned")
+  })
+}
+
+fn write_one_laser_used() {
+  write_course(Course { ..course_of([("laser", 3)]), used: [visit("laser", "2027-01-04")] })
+}
+
+fn out_of_reach(day: Str) -> CommandResult {
+  refusal("the laser fixed on {day} can't be kept: no plan leads up to it within the maximum gaps")
+}
+
+test "a fixed visit that's too far off to bridge needs a restart" with scenarios {
+  with_tool(() => {
+    write_one_laser_used()
+    expect spacing("--today 2027-01-05 --fix 2027-04-05=laser") == out_of_reach("2027-04-05")
+    expect spacing("--today 2027-01-05 --fix 2027-04-05=laser --restart-kind laser").exit_code == 0
+  })
+}
+
+test "a visit is planned ahead of a fixed one, and a trip that spoils it is refused"
+    with scenarios {
+  with_tool(() => {
+    write_one_laser_used()
+    expect spacing("--today 2027-01-05 --fix 2027-04-03=laser").exit_code == 0
+    expect saved_course().planned == [visit("laser", "2027-02-17"), visit("laser", "2027-04-03")]
+
+    edit_course(`"trips": []`, `"trips": ["2027-02-15..2027-02-20"]`)
+    before = read_file("course")
+    expect spacing("--today 2027-01-06") == out_of_reach("2027-04-03")
+    expect read_file("course") == before
+
+    released = spacing("--today 2027-01-06 --release 2027-04-03")
+    expect released.exit_code == 0 and released.stdout.count("moved from") == 2
+  })
+}
+
+test "a visit that can't be fixed or released leaves the course as it was" with scenarios {
+  with_tool(() => {
+    (options, named) = each(
+      ("--fix 2027-01-10=facial", "facial fixed on 2027-01-10 can't be kept: the studio is closed"),
+      ("--fix 2027-03-10=laser", "laser fixed on 2027-03-10 can't be kept: it or its recovery"),
+      (
+        "--fix 2027-01-11=laser --fix 2027-01-18=peel",
+        "peel fixed on 2027-01-18 can't be kept: it's too close to the laser on 2027-01-11",
+      ),
+      (
+        "--fix 2027-01-11=peel --fix 2027-02-01=peel --fix 2027-03-02=peel",
+        "peel fixed on 2027-03-02 can't be kept: no session of that kind is left",
+      ),
+      ("--fix 2027-01-11=wax", "wax fixed on 2027-01-11 can't be kept: the package has no such"),
+      ("--fix 2027-01-11", "must be a date and a kind"),
+      ("--release 2027-01-11", "no visit is fixed on 2027-01-11"),
+    )
+
+    write_file("course", samples.bride_json)
+    if each(false, true) { _ = spacing("--today 2027-01-04") }
+    before = read_file("course")
+    refused = spacing("--today 2027-01-04 {options}")
+    expect refused.exit_code == 2 and refused.stdout == "" and refused.stderr.contains(named)
+    expect read_file("course") == before
+  })
+}
+
+test "a run records misses, then releases, then fixes" with scenarios {
+  with_tool(() => {
+    write_file("course", samples.bride_json)
+    _ = spacing("--today 2027-01-04 --fix 2027-01-14=laser")
+    expect spacing("--today 2027-01-04 --release 2027-01-14 --missed 2027-01-14")
+      == refusal("no visit is fixed on 2027-01-14")
+    expect spacing("--today 2027-01-04 --fix 2027-01-14=laser --missed 2027-01-14").stderr
+      .ends_with("can't be kept: a visit was missed or called off that day\n")
+    expect spacing("--today 2027-01-04 --fix 2027-01-14=peel").exit_code == 2
+
+    expect spacing("--today 2027-01-04 --fix 2027-01-14=peel --release 2027-01-14").exit_code == 0
+    expect saved_course().fixed.keys() == [visit("peel", "2027-01-14")]
+  })
+}
+
+test "two desks that fix visits which clash act as if they took turns" with scenarios {
+  with_tool(
+    () => check_concurrent(
+      "studio course --today 2027-01-04 --fix 2027-01-11=laser",
+      "studio course --today 2027-01-04 --fix 2027-01-18=laser",
+    )
+  )
+}
