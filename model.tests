@@ -325,6 +325,10 @@ pub fn World.on_any_day(self) -> World {
   }
 }
 
+pub fn World.released(self) -> World {
+  World { ..self, course: Course { ..@course, fixed: Set() } }
+}
+
 // From now on, no maximum gap runs from a used visit of this kind.
 pub fn World.forgive(edit self, kind: Str) {
   for visit in @course.used.sorted_by(visit => visit.date) {

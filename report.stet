@@ -77,6 +77,10 @@ fn notices(proposal: Proposal) -> Text {
     lines.push(gain("Coming on any weekday, without notice,", proposal.gained_by_any_day))
   }
 
+  if proposal.gained_by_releasing > 0 {
+    lines.push(gain("Releasing her fixed visits", proposal.gained_by_releasing))
+  }
+
   for breach in proposal.past_maximum {
     lines.push("Past the maximum: {distance(breach)}, where the maximum is {breach.limit}.")
   }

@@ -238,3 +238,37 @@ test "the report says what her weekdays and notice cost, if the model finds that
 
   expect helped > 50
 }
+
+test "with fixed visits, each line has what the model finds that its change alone would gain" {
+  var several = 0, released = 0, lost = 0
+  for seed in 0..2_000 {
+    var world = model.random_world(seed)
+    world.course.planned = world.random_visits(seed)
+    world.limit_her_days(seed)
+    world.fix_some(seed, 2)
+    if not world.limits().has_a_plan { continue }
+
+    proposal = spacing.plan(world.studio, world.course, world.today)
+    world.course = proposal.course
+    var expected = List<Text>()
+    for (change, changed) in [
+      ("A restart", world.restarted()),
+      ("Coming on any weekday, without notice,", world.on_any_day()),
+      ("Releasing her fixed visits", world.released()),
+    ] {
+      gained = changed.limits().score.0 - world.course.planned.size
+      if gained > 0 {
+        expected.push("{change} would make room for {gained.with_noun("more session")}.")
+      }
+
+      if gained < 0 { lost += 1 }
+    }
+
+    advice = lines_of(proposal, "").filter(line => line.contains("would make room"))
+    expect advice.filter(line => not line.contains("no more")) == expected
+    if expected.size > 1 { several += 1 }
+    if proposal.gained_by_releasing > 0 { released += 1 }
+  }
+
+  expect several > 20 and released > 20 and lost > 5
+}

@@ -33,6 +33,8 @@ pub data Proposal {
   // How many more sessions would be placed if she came on any weekday, without notice. It too is 0
   // unless it's certain that no more fit as things are.
   gained_by_any_day: Size,
+  // The same, if she released all of her fixed visits.
+  gained_by_releasing: Size,
   // The planned waits that are longer than a maximum gap, which only a restart allows. They're in
   // order of the later visit's date, and then the earlier's.
   past_maximum: List<Breach>,
@@ -123,17 +125,20 @@ pub fn plan(
     (0, is_fullest)
   }
 
+  var gained_by_any_day: Size = 0, gained_by_releasing: Size = 0
+  if may_gain {
+    gained_by_any_day = gain_from_any_day(studio, proposed, today, effort)
+    gained_by_releasing = gain_from_releasing(studio, proposed, today, effort)
+  }
+
   Proposal {
     course: proposed,
     changes: changes.between(course.planned, planned),
     unplaced,
     gained_by_restart,
     restart_gains_nothing,
-    gained_by_any_day: if may_gain {
-      gain_from_any_day(studio, proposed, today, effort)
-    } else {
-      0
-    },
+    gained_by_any_day,
+    gained_by_releasing,
     past_maximum: breaches.past_maximum(studio, proposed),
     too_close: breaches.too_close(studio, course.used),
     clashes: course.used.filter(
@@ -152,16 +157,29 @@ fn gain_from_restart(
   effort: Int,
 ) -> (Size, Bool) {
   course.restart(today)
-  board = Board.new(studio, course, today)
-  found = search.best_order(board, effort) else panic("a sound plan is never refused")
-  (found.draft.steps.size - course.planned.size, found.most_sessions(board) == course.planned.size)
+  (placed, most) = room_in(studio, course, today, effort)
+  (placed - course.planned.size, most == course.planned.size)
 }
 
 fn gain_from_any_day(studio: Studio, course: Course, today: Date, effort: Int) -> Size {
   if course.weekdays is none and course.notice_days == 0 { return 0 }
-  board = Board.new(studio, Course { ..course, weekdays: none, notice_days: 0 }, today)
+  (placed, _) = room_in(studio, Course { ..course, weekdays: none, notice_days: 0 }, today, effort)
+  placed - course.planned.size
+}
+
+// Releasing can also lose sessions, since a visit may only have been possible on a day she fixed.
+fn gain_from_releasing(studio: Studio, course: Course, today: Date, effort: Int) -> Size {
+  if course.fixed.is_empty() { return 0 }
+  (placed, _) = room_in(studio, Course { ..course, fixed: Set() }, today, effort)
+  max(placed - course.planned.size, 0)
+}
+
+// How many sessions a search places, and the most that any plan could. If the course has fixed
+// visits, its plan has to be sound.
+fn room_in(studio: Studio, course: Course, today: Date, effort: Int) -> (Int, Int) {
+  board = Board.new(studio, course, today)
   found = search.best_order(board, effort) else panic("a sound plan is never refused")
-  found.draft.steps.size - course.planned.size
+  (found.draft.steps.size, found.most_sessions(board))
 }
 
 // Plans again after the visits on these dates were missed or called off.

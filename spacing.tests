@@ -220,6 +220,11 @@ fn expect_true_statements(world: World, limits: Limits, proposal: Proposal) {
     expect planned.size + proposal.gained_by_any_day <= saved.on_any_day().limits().score.0
   }
 
+  if proposal.gained_by_releasing > 0 {
+    expect planned.size == limits.score.0
+    expect planned.size + proposal.gained_by_releasing <= saved.released().limits().score.0
+  }
+
   if proposal.restart_gains_nothing and not proposal.unplaced.is_empty() {
     expect planned.size == saved.restarted().limits().score.0
   }

@@ -522,3 +522,21 @@ test "two desks that fix visits which clash act as if they took turns" with scen
     )
   )
 }
+
+test "a fixed visit stays though it costs a session, until she calls it off" with scenarios {
+  with_tool(() => {
+    write_course(Course { ..course_of([("laser", 3)]), big_day: date("2027-02-26") })
+    short = spacing("--today 2027-01-04 --fix 2027-01-14=laser")
+    expect short.exit_code == 1 and saved_course().planned.size == 2
+    expect short.stdout.starts_with("2027-01-14 thu  laser  1 of 3  fixed\n")
+    expect short.stdout.ends_with("""
+      Unplaced: laser 3 of 3. Its gaps and the free days leave no room before the big day or expiry.
+      Releasing her fixed visits would make room for 1 more session.
+
+      """)
+
+    repaired = spacing("--today 2027-01-04 --missed 2027-01-14")
+    expect repaired.exit_code == 0 and not repaired.stdout.contains("fixed")
+    expect saved_course().planned.size == 3 and saved_course().fixed.is_empty()
+  })
+}
