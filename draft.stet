@@ -29,9 +29,15 @@ pub fn Draft.new(board: Board) -> Draft {
 
 // Returns the draft with one more visit at its end, or none if no dates would suit. A visit that's
 // pinned to a day is never pushed off it.
-pub fn Draft.followed_by(self, board: Board, series: Size, pinned_to: Int? = none) -> Draft? {
+pub fn Draft.followed_by(
+  self,
+  board: Board,
+  series: Size,
+  pinned_to: Int? = none,
+  not_before: Int = 0,
+) -> Draft? {
   earliest = try @earliest(board, series)
-  day = pinned_to else earliest
+  day = pinned_to else max(earliest, not_before)
   if day < earliest { return none }
 
   var latest = pinned_to else (board.days - 1)

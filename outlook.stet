@@ -24,10 +24,18 @@ pub fn Outlook.new(board: Board, series: Size) -> Outlook {
 
 // The best score for `left` sessions, if the next of them is between these two days.
 pub fn Outlook.best(self, left: Size, first: Int, last: Int) -> Int {
-  row = @rows[min(left, @rows.size - 1)]
+  row = @row(left)
   end = @fixed_days.first_where(day => day >= first) else (row.on.size - 1)
   if last >= end { row.from[first] } else { row.on[first..=last].max() else 0 }
 }
+
+// The first day from this one on for the next of `left` sessions, if they're to keep the series'
+// fixed visits.
+pub fn Outlook.first_in_time(self, left: Size, first: Int) -> Int? {
+  first + try @row(left).on[first..].find_where(score => score > 0)
+}
+
+fn Outlook.row(self, left: Size) -> read Row { @rows[min(left, @rows.size - 1)] }
 
 fn with_one_more(board: Board, index: Size, fixed_days: [Int], rest: [Int]) -> Row {
   series = board.series[index]

@@ -63,14 +63,16 @@ internal fn validate(studio: Studio, course: Course, today: Date) fails Refusal 
       fail Refusal { visit, obstacle }
     }
 
-    if count_of(course.used + fixed[..=at], visit.kind) > course.bought(visit.kind) {
+    if count_of(course.used, visit.kind) + count_of(fixed[..=at], visit.kind)
+        > course.bought(visit.kind) {
       fail Refusal { visit, obstacle: :none_left }
     }
   }
 
-  in_order = fixed.sorted_by(visit => visit.date)
-  for at, visit in in_order {
-    for earlier in course.used + in_order[..at] {
+  visits = course.used + fixed.sorted_by(visit => visit.date)
+  for at in course.used.size..visits.size {
+    visit = visits[at]
+    for earlier in visits[..at] {
       minimum = studio.min_gap(earlier.kind, visit.kind)
       if days_between(earlier.date, visit.date) < minimum {
         fail Refusal { visit, obstacle: :too_close(earlier, minimum) }

@@ -158,7 +158,11 @@ fn Search.extend(
   pinned_to: Int?,
 ) -> Candidate? {
   @work += parent.draft.steps.size + (board.series.size + 8).pow(2)
-  draft = try parent.draft.followed_by(board, series, pinned_to)
+
+  // A visit that's too early to lead up to a fixed one would be pulled later in the end. If that
+  // were left until then, its draft would look better than it is, and crowd out those that work.
+  not_before = try @outlooks[series].first_in_time(parent.left[series], parent.ready[series])
+  draft = try parent.draft.followed_by(board, series, pinned_to, not_before)
   var left = parent.left
   left[series] -= 1
   @assess(board, draft, parent.score + board.session_worth + Int(pinned_to is not none), left)

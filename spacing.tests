@@ -537,3 +537,13 @@ test "a session isn't said to be able to take the place of a fixed visit" {
 
   expect first_plan(course).unplaced.get("peel") == Shortfall { count: 1, reason: :no_time }
 }
+
+test "series that have to stretch to their fixed visits leave room for the rest, in a narrow search" {
+  course = Course {
+    ..course_of([("laser", 4), ("booster", 5), ("peel", 4), ("facial", 10)]),
+    used: [visit("laser", "2027-01-04"), visit("booster", "2027-01-11")],
+    fixed: Set.of([visit("laser", "2027-05-10"), visit("booster", "2027-05-24")]),
+  }
+
+  expect plan(seoul_studio(), course, date("2027-01-12"), little_effort).unplaced.is_empty()
+}
