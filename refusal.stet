@@ -56,6 +56,8 @@ pub Refusal is Shown {
 // Refuses a fixed visit that breaks a rule which no other visit could mend. That's every rule but
 // the maximum gaps. The course has to be valid for this studio and this day.
 internal fn validate(studio: Studio, course: Course, today: Date) fails Refusal {
+  claim if fails Refusal(refused) { course.fixed.has(refused.visit) }
+
   fixed = course.fixed.keys()
   for at, visit in fixed {
     if not course.sessions.has(visit.kind) { fail Refusal { visit, obstacle: :not_in_package } }

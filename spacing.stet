@@ -8,8 +8,8 @@ import ./breaches { Breach }
 import ./changes { Change }
 import ./course { Course, CourseError, Visit }
 import ./promises {
-  fits_her_diary, has_clear_gaps, has_true_records, is_past_maximum, is_settled, is_since_restart,
-  is_too_close,
+  has_clear_gaps, has_true_records, is_covered, is_diary_kept, is_past_maximum, is_settled,
+  is_since_restart, is_too_close,
 }
 import ./refusal { Refusal }
 import ./rules
@@ -60,10 +60,16 @@ pub fn plan(
     identical(result.course, Course { ..course, planned: result.course.planned })
   }
 
-  // She's only booked on her weekdays, and only given a new date with the notice that she asked
-  // for.
+  // Her fixed visits are all planned. The rest are on her weekdays, and if they're new or moved,
+  // they have her notice.
+  claim if succeeds { is_diary_kept(course, result.course.planned, today) }
+
+  // Asking for a date never gets her a second treatment that day, or one that she hasn't paid for.
   claim if succeeds {
-    every visit in result.course.planned { fits_her_diary(course, visit, today) }
+    every fixed in course.fixed {
+      is_covered(result.course, fixed.kind)
+        and every visit in result.course.planned { visit.date != fixed.date or visit == fixed }
+    }
   }
 
   // No restart lifts the maximum gap after a visit that's still to come.
@@ -93,8 +99,10 @@ pub fn plan(
     }
   }
 
-  // It's only refused for a fault in what it was given, and never because too little fits.
-  claim succeeds
+  // It's only refused for a fault in what it was given, or for one of her fixed visits, and never
+  // because too little fits.
+  claim if fails Refusal(refused) { course.fixed.has(refused.visit) }
+  claim (succeeds or fails Refusal(_))
     == (has_clear_gaps(studio)
       and has_true_records(studio, course, today)
       and is_settled(course.planned, course.missed, today))
@@ -197,6 +205,7 @@ pub fn repair(
     identical(result.course, Course {
       ..old course,
       planned: result.course.planned,
+      fixed: result.course.fixed,
       missed: result.course.missed,
     })
   }
@@ -214,8 +223,16 @@ pub fn repair(
     }
   }
 
+  // Only a fixed visit that she missed stops being fixed, and her diary is kept as in a plan.
   claim if succeeds {
-    every visit in result.course.planned { fits_her_diary(old course, visit, today) }
+    every visit: Visit {
+      result.course.fixed.has(visit)
+        == ((old course).fixed.has(visit) and not missed.has(visit.date))
+    }
+  }
+
+  claim if succeeds {
+    is_diary_kept(Course { ..old course, fixed: result.course.fixed }, result.course.planned, today)
   }
 
   // As in a plan, no restart lifts the maximum gap after a visit that's still to come.
@@ -245,7 +262,11 @@ pub fn repair(
   }
 
   // It's refused for the same faults as a plan, or for a date that has no visit.
-  claim succeeds
+  claim if fails Refusal(refused) {
+    (old course).fixed.has(refused.visit) and not missed.has(refused.visit.date)
+  }
+
+  claim (succeeds or fails Refusal(_))
     == (has_clear_gaps(studio)
       and has_true_records(studio, old course, today)
       and is_settled((old course).planned, (old course).missed + missed, today)
