@@ -547,3 +547,22 @@ test "series that have to stretch to their fixed visits leave room for the rest,
 
   expect plan(seoul_studio(), course, date("2027-01-12"), little_effort).unplaced.is_empty()
 }
+
+test "a search that misses a plan for her fixed visits says that it was cut short" {
+  var missed = 0
+  for seed in 0..400 {
+    var world = model.long_world(seed)
+    world.fix_some(seed, 4)
+    _ = world.proposal(effort: 0) catch Refusal(refused) {
+      if refused.obstacle is :not_found or refused.obstacle is :out_of_reach {
+        _ = world.proposal(little_effort) catch _ { continue }
+        expect refused.obstacle is :not_found
+        missed += 1
+      }
+
+      continue
+    }
+  }
+
+  expect missed > 0
+}
