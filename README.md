@@ -40,7 +40,12 @@ If a maximum gap holds sessions back, the report says so, and what a restart wou
     Past the maximum: the booster on 2027-03-29 is 42 days after the booster on 2027-02-15, where the maximum is 35.
     Warning: the laser on 2027-01-11 is 7 days after the laser on 2027-01-04, where the minimum is 21.
 
-It exits with 0 if every session has a date, with 1 if some don't (the plan is still saved), with 2 for wrong input or a file that can't be read or saved, and with 3 if the plan couldn't be printed.
+`--fix 2027-04-28=facial` gives one of her sessions that date, whatever her weekdays and notice, and plans the rest around it. Its row says `fixed` until she attends it, misses it or releases it with `--release 2027-04-28`. Both options can be repeated. A run records attendance and misses, then restarts, then releases, then fixes. If a fixed visit can't be kept, the run is refused with its date and the reason. Where sessions are unplaced, the report says what her diary costs, once it's certain that no more fit as things are:
+
+    Coming on any weekday, without notice, would make room for 2 more sessions.
+    Releasing her fixed visits would make room for 1 more session.
+
+It exits with 0 if every session has a date, with 1 if some don't (the plan is still saved), with 2 for wrong input, a fixed visit that can't be kept or a file that can't be read or saved (nothing is saved then), and with 3 if the plan couldn't be printed.
 
 ## The files
 Both are JSON, and examples/ has one of each. Where a list has days, each is a date or a run such as `"2027-02-06..2027-02-09"`, which includes both ends.
@@ -58,7 +63,9 @@ Both are JSON, and examples/ has one of each. Where a list has days, each is a d
 | `trips` | Days when she can't visit |
 | `protected` | Days when she mustn't be treated or recovering |
 | `big_day` | A protected date before which the course has to finish |
-| `used`, `planned`, `missed`, `restarted_on`, `restarted_kinds` | Kept by the command. For a visit on a day that wasn't planned, move it from `planned` to `used` with its real date |
+| `weekdays` | The only ones when she can visit, such as `["tuesday", "saturday"]`. Left out, it's every day. It can't be empty |
+| `notice_days` | A new or moved visit is at least this many days after today. Left out, it's 0 |
+| `used`, `planned`, `fixed`, `missed`, `restarted_on`, `restarted_kinds` | Kept by the command. For a visit on a day that wasn't planned, move it from `planned` to `used` with its real date, and release it if it was fixed |
 
 ## The library
 Start at spacing.stet. The library reads no files and no clock. Add it to your program with `stet add DIR studio/spacing`, where DIR is this folder, and then write:
@@ -81,26 +88,28 @@ fn main() {
   bought = Course { bought_on: today, sessions: Map.of_pairs([("laser", 4)]) }
   var course = spacing.plan(studio, bought, today).course
   course.attend(today, today)  // Then course.restart_kind("laser", today), if need be.
+  course.fix(course.planned[1])  // Or any Visit. course.release(date) undoes it.
   repaired = spacing.repair(studio, course, [course.planned[0].date], today)
   Console.print(report.text(repaired))  // Or read its course, changes and unplaced.
 }
 ```
 
-A proposal has all that the report says as data, including `past_maximum`, `too_close`, `gained_by_restart` and `restart_gains_nothing`.
+A proposal has all that the report says as data, including `past_maximum`, `too_close`, `gained_by_restart`, `restart_gains_nothing`, `gained_by_any_day`, `gained_by_releasing` and its course's `fixed`. If a fixed visit can't be kept, `plan` and `repair` fail with a `refusal.Refusal`, which has that `visit` and the `obstacle`.
 
-The search places as many sessions as it can, and then moves as few as it can. A usual package takes a few milliseconds, and one that's too tight to fit takes up to a few seconds. The work is limited (`effort`), so a tight package may get a plan that's a session short or has a needless move. `is_best` says when that has been ruled out, and the report says when it hasn't. Working out what a restart would gain takes a second search, with the same effort. Memory grows with the sessions times the days up to the last date that's named, within the package's validity.
+The search places as many sessions as it can, and then moves as few as it can. A usual package takes a few milliseconds, and one that's too tight to fit takes up to a few seconds. The work is limited (`effort`), so a tight package may get a plan that's a session short or has a needless move. `is_best` says when that has been ruled out, and the report says when it hasn't. Working out what a restart, any weekday or releasing would gain takes one more search each, with the same effort. With fixed visits, smaller searches find a first plan, the visit at fault, and the reasons for unplaced sessions. Memory grows with the sessions times the days up to the last date that's named or the end of her notice, within the package's validity.
 
 ## What's proved, checked and tested
 The proofs are about calls that return. They don't show that the search never stops the program, or that it places anything. promises.stet has the rules as the claims state them.
 
 **Proved**
 - In every plan that's returned, the sessions used, planned and unplaced add up to the number bought, for each kind. That the search doesn't plan too many is one of the checks below.
-- Planning changes nothing in a course but its planned visits. A repair also adds the days that it's given to the missed ones, and forgets none that was missed earlier.
+- Planning changes nothing in a course but its planned visits. A repair also adds the days that it's given to the missed ones, and forgets none that was missed earlier. It ends the fixings on those days, and no others.
 - Attending moves the visit on that date from planned to used, and leaves every other visit as it was.
+- Attending, missing or releasing a fixed visit ends that fixing, and none on another day. Fixing a visit ends none, and fixing it again changes nothing. A release is refused just when no visit is fixed on that date.
 - A restart lifts the maximum gaps after all the visits that she's had, and after none that's planned. A restart of one kind does so for her visits of that kind, and changes nothing for another kind's. It's refused just when her package doesn't list the kind. Neither brings back a gap that was lifted after a used visit.
-- The command records attendance before it restarts anything.
+- The command records attendance before it restarts anything, misses before it releases or fixes anything, and releases before it fixes.
 - A proposal's `past_maximum` has just the planned waits that are longer than a maximum gap, and its `too_close` just the pairs of used visits that are closer than their minimum, with the true days and limits. Their order, and how many times each is listed, are only tested.
-- A plan is refused just when a kind is unknown, a gap is given twice, more sessions are used or planned than were bought, a used visit or a restart is dated after today (a restart after today's visit is dated tomorrow), or a past visit is neither attended nor missed. A repair is also refused for a date that has no visit.
+- A course with no fixed visits is refused just when a kind is unknown, a gap is given twice, more sessions are used or planned than were bought, a used visit or a restart is dated after today (a restart after today's visit is dated tomorrow), or a past visit is neither attended nor missed. A repair is also refused for a date that has no visit. The only other refusal names one of her fixed visits. That it's deserved is only tested.
 - A proposal's `clashes` are just the used visits whose recovery reaches a protected day or the big day, today or later.
 - A dry run writes no file.
 
@@ -109,13 +118,15 @@ The proofs are about calls that return. They don't show that the search never st
 - each planned visit comes after every used visit and every earlier planned one, by at least the minimum gap. Where the studio doesn't list that direction, she has recovered and the opposite direction's minimum is kept;
 - no planned visit is more than a maximum gap after the nearest earlier visit of those two kinds, if that's of the gap's first kind and isn't before a restart of that kind or of every kind;
 - no planned visit or its recovery touches a protected day or reaches the big day;
-- no planned visit is in the past, on a closing day, on a trip, on a missed day or outside the package's validity.
+- no planned visit is in the past, on a closing day, on a trip, on a missed day or outside the package's validity;
+- every fixed visit is planned, with its date and kind;
+- every other planned visit is on one of her weekdays, and either has her notice or was already planned with that date and kind.
 
 Used visits that were too close don't fail that check, and the wait after the last visit that has a date isn't judged.
 
 **Only tested**
-- That the search's plans pass that check, that the most sessions are placed with the fewest moves, and that `is_best`, `gained_by_restart`, `restart_gains_nothing` and the reasons for unplaced sessions are true. These are compared with a model that tries every day (model.tests), on:
-  - small random courses, and ones that last far longer than they need. Only on small ones is it tested that no gain from a restart, or lack of one, goes unsaid;
-  - plans and repairs of two to four kinds with three to eight sessions left of each, and gaps of days in place of weeks. Sixty fixed packages have to get the best plan and repair. Random ones, with the search cut short, have to say nothing false;
+- That the search's plans pass that check, that the most sessions are placed with the fewest moves, and that `is_best`, `gained_by_restart`, `restart_gains_nothing`, `gained_by_any_day`, `gained_by_releasing` and the reasons for unplaced sessions are true. That fixed visits are refused only when no plan keeps them or the search says that it was cut short, that the one named is at fault, and that a sound saved plan is never refused. These are compared with a model that tries every day (model.tests), on:
+  - small random courses, and ones that last far longer than they need, with and without weekdays, notice and fixed visits. Only on small ones is it tested that no gain, or lack of one from a restart, goes unsaid;
+  - plans and repairs of two to four kinds with three to eight sessions left of each, and gaps of days in place of weeks. Sixty set packages have to get the best plan and repair, and forty more the best plan around fixed visits, or a true refusal. Random ones, with the search cut short, have to say nothing false;
   - repairs of two kinds at a time, with the sample studio's own gaps.
-- The list of changes, the report and the rest of the command: what it reads and saves, two runs at once and a crash during a save. test/busy_year.py runs the built program through 60 sessions and 8 missed visits, and test/as_a_library.sh runs the example above in a new program.
+- The list of changes, the report and the rest of the command: what it reads and saves, two runs at once and a crash during a save. test/busy_year.py runs the built program through 60 sessions and 8 missed visits, test/her_diary.py through a year of fixing visits, and test/as_a_library.sh runs the example above in a new program.
