@@ -11,8 +11,6 @@ pub data Series {
   kind: Kind,
   // The sessions that aren't used yet, but no more than there are days.
   left: Size,
-  // No plan may place fewer. It's for asking whether that many could fit.
-  least: Size = 0,
   // For each day, the first one from then on that the calendar, her diary and the minimum gaps
   // around her used and fixed visits allow.
   next_free: List<Int?>,
@@ -32,12 +30,16 @@ pub data Spacing {
 
 pub data Fixed { day: Int, series: Size }
 
+// No plan may place fewer sessions of this series. It's for asking whether that many could fit.
+pub data Quota { series: Size, least: Size }
+
 pub data Board {
   start: Date,
   days: Size,
   series: List<Series>,
   // The visits that every plan has to have, in order.
   fixed: List<Fixed>,
+  quota: Quota? = none,
   // A plan scores this for each session that it places, and 1 more for each visit that it doesn't
   // move. It's enough that one more session outweighs any number of moves.
   session_worth: Int,
@@ -100,7 +102,7 @@ pub fn Board.bare(self) -> Board {
         or @series.any(other => other.after[index].max is not none)
     }
 
-    if not may_help and series.least == 0 { bare.series[index].left = fixed_days.size }
+    if not may_help and @quota?.series != index { bare.series[index].left = fixed_days.size }
     bare.series[index].booked = fixed_days
   }
 

@@ -71,12 +71,16 @@ pub fn Draft.count_of(self, series: Size) -> Size { @steps.count(step => step.se
 // How many more visits of this series it needs before it can be a plan.
 pub fn Draft.owed(self, board: Board, series: Size) -> Int {
   fixed = board.fixed[@fixed_count..].count(visit => visit.series == series)
-  least = board.series[series].least
-  if least == 0 { fixed } else { max(fixed, least - @count_of(series)) }
+  if board.quota is some(quota) and quota.series == series {
+    max(fixed, quota.least - @count_of(series))
+  } else {
+    fixed
+  }
 }
 
 pub fn Draft.is_a_plan(self, board: Board) -> Bool {
-  every series in 0..board.series.size { @owed(board, series) == 0 }
+  if board.quota is some(quota) and @count_of(quota.series) < quota.least { return false }
+  @fixed_count == board.fixed.size
 }
 
 // The first day on which the next visit in this series could be.

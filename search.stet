@@ -161,7 +161,11 @@ fn Search.extend(
 
   // A visit that's too early to lead up to a fixed one would be pulled later in the end. If that
   // were left until then, its draft would look better than it is, and crowd out those that work.
-  not_before = try @outlooks[series].first_in_time(parent.left[series], parent.ready[series])
+  var not_before = 0
+  if not parent.draft.is_a_plan(board) {
+    not_before = try @outlooks[series].first_in_time(parent.left[series], parent.ready[series])
+  }
+
   draft = try parent.draft.followed_by(board, series, pinned_to, not_before)
   var left = parent.left
   left[series] -= 1
@@ -190,6 +194,7 @@ fn Search.assess(
   take left: List<Size>,
 ) -> Candidate? {
   var ready = List.filled(left.size, 0), ceiling = score, finish = 0
+  is_a_plan = draft.is_a_plan(board)
   for series in 0..left.size {
     var best = 0
 
@@ -204,7 +209,7 @@ fn Search.assess(
       left[series] = 0
     }
 
-    if best < draft.owed(board, series) * board.session_worth { return none }
+    if not is_a_plan and best < draft.owed(board, series) * board.session_worth { return none }
     ceiling += best
   }
 

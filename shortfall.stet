@@ -2,7 +2,7 @@
 
 pub module
 
-import ./board { Board, Series }
+import ./board { Board, Quota, Series }
 import ./course { Course, Visit, count_of }
 import ./outlook { Outlook }
 import ./search
@@ -111,7 +111,8 @@ fn reason_around_fixed(
   is_fullest: Bool,
   effort: Int,
 ) -> Reason {
-  board.series[index].least = count_of(course.planned, board.series[index].kind) + 1
+  least = count_of(course.planned, board.series[index].kind) + 1
+  board.quota = Quota { series: index, least }
   match search.any_order(board, effort) {
     :found(_) => return if is_fullest { :crowded } else { :not_found }
     :cut_short => return :not_found
