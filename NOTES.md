@@ -1,7 +1,7 @@
 # Notes
 
 ## Open questions
-None.
+- Should an exchange ever take a fixed visit? It was asked to take "her last planned" one, but rule 9 keeps a fixed visit. For now it takes the last that isn't fixed, and is refused if they all are. Releasing the visit, even in the same run, lets it go.
 
 ## Rules that must always hold
 1. No two of my treatments are closer than the studio's minimum gap, even with other visits between them.
@@ -14,6 +14,7 @@ None.
 8. I'm told of every planned wait beyond a maximum, and of every two used visits that were too close, and of no others.
 9. A visit that I've fixed keeps its date and kind until I attend it, miss it or release it.
 10. Unless I fixed the visit, I'm never booked on a weekday when I can't come, or given a new date with less notice than I asked for.
+11. An exchange never changes how many sessions I have in all, and never takes one that I've used.
 
 ## Other rules
 - There's one session a day. Treatments that are given together should be sold as a kind of their own.
@@ -41,9 +42,15 @@ None.
 - My weekdays and notice don't bind a fixed visit. Every other rule does, so a missed day can't be fixed, and nor can a second kind on a fixed day.
 - A fixed visit is never moved or dropped, even to place more sessions. Other visits are planned ahead of it if a maximum gap needs them.
 - A released visit is an ordinary planned one, so it moves if it isn't on one of my weekdays.
-- A run is refused for a fixed visit only if no plan that keeps them all is found, and never while the saved plan keeps every rule. The refusal names one that's at fault and says why, or that the search was cut short.
+- A run is refused for a fixed visit only if no plan that keeps them all is found, and never while the saved plan, less any visits that I exchange, keeps every rule. The refusal names one that's at fault and says why, or that the search was cut short.
 - If only the maximum gaps are in the way, the fixed visit at fault is the earliest that can't be kept along with those before it.
 - If coming on any weekday without notice would place more of my sessions, I'm told how many, and likewise for releasing my fixed visits. Each counts that change alone, and only once it's certain that no more fit without it.
 - What a restart or a change to my diary would gain is counted from the plan that this run saves. So a visit that the run drops would need notice again.
 - The reasons for unplaced sessions, the restart lines and "the best plan" take my weekdays, notice and fixed visits as given.
 - With fixed visits, a session could take another's place only if some plan with more of its kind keeps them all. If none does until a restart, I'm told of a maximum gap that's in the way, which may be one that leads up to a fixed visit.
+- An exchange trades one unused session for one of any other kind that the studio offers, which then counts as bought. It stands even if the new session doesn't fit.
+- I give up a session that has no date, or else my latest missed visit of that kind, or else my last planned one that isn't fixed. That goes by the plan that I had before this run, and a miss counts until the course is next planned.
+- Exchanges come last in a run, so they can take a visit that it releases, and not one that it fixes. A later exchange can take the session that an earlier one gave me.
+- An exchange can't take a past visit that's neither attended nor missed, since I may have used it.
+- The day of a visit that I give up may be offered again, unless I missed it. A visit on it is then new, and needs notice.
+- If a fixed visit can't be reached without the session that I exchange, the run is refused for that visit.
