@@ -19,7 +19,7 @@ pub type Notice = Int where it >= 0
 
 pub data Course {
   bought_on: Date,
-  // How many sessions of each kind she bought.
+  // How many sessions of each kind she bought, after any exchanges.
   sessions: Map<Kind, Size>,
   // She can't visit during a trip, but she may still be recovering.
   trips: List<Span> = [],
@@ -52,6 +52,10 @@ pub type CourseError =
   | unsettled(Visit)
   | overdrawn(Kind)
   | not_in_package(Kind)
+  | same_kind(Kind)
+  | none_unused(Kind)
+  | all_fixed(Kind)
+  | too_many(Kind)
 
 pub CourseError is Shown {
   fn text(self) -> Text {
@@ -62,6 +66,10 @@ pub CourseError is Shown {
       :unsettled(visit) => "say whether the {visit.kind} on {visit.date} was attended or missed"
       :overdrawn(kind) => "more {kind} sessions are used or planned than were bought"
       :not_in_package(kind) => "the package has no treatment called {kind}"
+      :same_kind(kind) => "{kind} can only be exchanged for another kind"
+      :none_unused(kind) => "she has no unused {kind} to exchange"
+      :all_fixed(kind) => "every unused {kind} is fixed, so release one to exchange it"
+      :too_many(kind) => "one more {kind} would be too many to count"
     }
   }
 }
@@ -187,6 +195,45 @@ pub fn Course.release(edit self, date: Date) fails CourseError {
 
   if not @fixed.any(visit => visit.date == date) { fail :not_fixed(date) }
   @fixed.retain(visit => visit.date != date)
+}
+
+// One session that she traded. `given_up` is its visit, or none if it had no date.
+pub data Exchange { from: Kind, to: Kind, given_up: Visit? }
+
+// Trades one unused session for one of another kind, which has no date until the next plan. Record
+// any misses first, so that she gives up a missed visit and not one that she can still come to.
+pub fn Course.exchange(edit self, studio: Studio, from: Str, to: Str, today: Date) -> Exchange
+    fails CourseError | StudioError {
+  if from == to { fail CourseError.same_kind(from) }
+  studio.validate_kind(to)
+  one_more = Size.of(@bought(to) + 1) else fail CourseError.too_many(to)
+  given_up = @visit_to_give_up(from, today)
+
+  @sessions[from] = @bought(from) - 1
+  @sessions[to] = one_more
+  if given_up is some(visit) {
+    _ = @planned.remove(@planned.find(visit) else panic("it was chosen from the plan"))
+  }
+
+  Exchange { from, to, given_up }
+}
+
+// Returns none if she can give up a session that has no date.
+fn Course.visit_to_give_up(self, kind: Str, today: Date) -> Visit? fails CourseError {
+  tally = @tally(kind)
+  unused = tally.bought - tally.used
+  if unused == 0 { fail :none_unused(kind) }
+  if unused <= @fixed.count(visit => visit.kind == kind) { fail :all_fixed(kind) }
+  if tally.unplaced > 0 { return none }
+
+  movable = @planned.filter(visit => visit.kind == kind and not @fixed.has(visit))
+  last = movable.max_by(visit => visit.date) else fail :all_fixed(kind)
+  if movable.filter(visit => @missed.has(visit.date)).max_by(visit => visit.date) is some(missed) {
+    return missed
+  }
+
+  if last.date < today { fail :unsettled(last) }  // She may have had it.
+  last
 }
 
 // Lifts the maximum gaps that run from the visits she has had, so that the course can go on.

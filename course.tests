@@ -1,3 +1,5 @@
+import random
+import ./model
 import ./samples { course_of, date, seoul_studio, visit }
 import ./studio { StudioError }
 
@@ -133,4 +135,77 @@ test "attending, missing or releasing a fixed visit ends its fixing, and no othe
 
   expect course.fixed.keys() == [visit("laser", "2027-01-25")]
   expect course.release(today) fails :not_fixed(_)
+}
+
+fn Course.trade(edit self, from: Str, to: Str, today: Str = "2027-01-04") -> Visit? {
+  @exchange(seoul_studio(), from, to, date(today)).given_up
+}
+
+test "exchanges take the session with no date, and then her visits from the last" {
+  var course = booked_course()
+  if each(false, true) { course.planned.reverse() }
+  expect course.trade("laser", "peel") is none
+  expect course.trade("laser", "facial") == visit("laser", "2027-01-25")
+  expect course.trade("laser", "facial") == visit("laser", "2027-01-04")
+  expect course.trade("laser", "facial") fails CourseError.none_unused("laser")
+
+  expect course.planned.is_empty()
+  expect course.sessions.keys() == ["laser", "facial", "peel"]
+  expect course.sessions.values() == [0, 3, 1]
+}
+
+test "an exchange passes over a fixed visit until it's released" {
+  var course = Course { ..course_of([("laser", 2)]), planned: booked_course().planned }
+  last = visit("laser", "2027-01-25")
+  course.fix(last)
+  expect course.trade("laser", "facial") == visit("laser", "2027-01-04")
+  expect course.trade("laser", "facial") fails CourseError.all_fixed("laser")
+
+  course.release(last.date)
+  expect course.trade("laser", "facial") == last
+}
+
+test "an exchange doesn't take a past visit that she may have had" {
+  past = visit("laser", "2027-01-04")
+  var course = Course { ..course_of([("laser", 1)]), planned: [past] }
+  expect course.trade("laser", "facial", "2027-01-05") fails CourseError.unsettled(_)
+
+  course.miss(past.date)
+  expect course.trade("laser", "facial", "2027-01-05") == past
+  expect course.missed == [past.date]
+}
+
+test "an exchange that's refused changes nothing" {
+  before = course_of([("laser", 1), ("facial", 1 << 56)])
+  var course = copy before
+  expect course.trade("laser", "laser") fails CourseError.same_kind("laser")
+  expect course.trade("laser", "wax") fails StudioError.unknown_kind("wax")
+  expect course.trade("peel", "booster") fails CourseError.none_unused("peel")
+  expect course.trade("laser", "facial") fails CourseError.too_many("facial")
+  expect course == before
+}
+
+test "exchanges take the sessions that the model does, in its order, and no more" (seed: u32) {
+  var world = model.random_world(seed), rng = random.new(seed)
+  world.course.sessions["a"] += 3
+  for later in 0..3 {
+    for planned in world.random_visits(Int(seed) + later) {
+      if world.course.tally(planned.kind).unplaced == 0 { continue }
+      world.course.planned.push_unique(planned)
+      if rng.chance(0.3) { world.course.fix(planned) }
+      if rng.chance(0.3) { world.course.miss(planned.date) }
+    }
+  }
+
+  if each(false, true) { world.fix_some(seed, 2) }
+  var course = copy world.course
+  for given_up in world.exchangeable("a") {
+    expect course.exchange(world.studio, "a", "b", world.today)
+      == Exchange { from: "a", to: "b", given_up }
+    expect course.sessions.values().sum() == world.course.sessions.values().sum()
+    course.validate(world.studio, world.today)
+  }
+
+  expect course.exchange(world.studio, "a", "b", world.today) fails CourseError(_)
+  expect course.used == world.course.used
 }

@@ -338,6 +338,25 @@ pub fn World.forgive(edit self, kind: Str) {
   }
 }
 
+// Her unused sessions of a kind, in the order that exchanges take them. One with no date is none.
+pub fn World.exchangeable(self, kind: Str) -> List<Visit?> {
+  dated = (@course.used + @course.planned).count(visit => visit.kind == kind)
+  var sessions = List<Visit?>.filled((@course.sessions.get(kind) else 0) - dated, none)
+  for is_missed in [true, false] {
+    for visit in @course.planned.sorted_by(visit => -number_of(visit.date)) {
+      if visit.kind != kind or @course.fixed.has(visit) { continue }
+      if @course.missed.has(visit.date) == is_missed { sessions.push(visit) }
+    }
+  }
+
+  // A visit that's fixed but not yet planned needs one of them.
+  for visit in @course.fixed {
+    if visit.kind == kind and not @course.planned.has(visit) { _ = sessions.pop() }
+  }
+
+  sessions
+}
+
 // Whether a maximum gap is running from this used visit to the next one of a kind.
 pub fn World.waits_after(self, used: Visit, kind: Str) -> Bool {
   gap = @listed(used.kind, kind) else return false
