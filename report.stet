@@ -5,12 +5,13 @@ pub module
 import unicode
 import ./breaches { Breach }
 import ./calendar { weekday_of }
-import ./course { Course, Visit, count_of }
+import ./course { Course, Exchange, Visit, count_of }
 import ./shortfall { Reason, Shortfall }
 import ./spacing { Proposal }
 
-pub fn text(proposal: Proposal) -> Text {
-  sections = [schedule(proposal), totals(proposal.course), notices(proposal)]
+// The exchanges are those that were made just before this proposal.
+pub fn text(proposal: Proposal, exchanges: [Exchange] = []) -> Text {
+  sections = [schedule(proposal), totals(proposal.course), notices(proposal, exchanges)]
   sections.filter(section => not section.is_empty()).join("\n")
 }
 
@@ -55,8 +56,8 @@ fn totals(course: Course) -> Text {
   unicode.format_table(rows, [:left, :right, :right, :right, :right])
 }
 
-fn notices(proposal: Proposal) -> Text {
-  var lines = List<Text>()
+fn notices(proposal: Proposal, exchanges: [Exchange]) -> Text {
+  var lines = exchanges.map(exchanged)
   for change in proposal.changes {
     if change is :dropped(visit) { lines.push("Dropped: the {visit.kind} on {visit.date}.") }
   }
@@ -99,6 +100,14 @@ fn notices(proposal: Proposal) -> Text {
 
   // A table of one column makes the kinds' names safe to print.
   unicode.format_table(lines.map(line => List.filled(1, line)), [])
+}
+
+fn exchanged(exchange: Exchange) -> Text {
+  if exchange.given_up is some(visit) {
+    "Exchanged: the {exchange.from} on {visit.date} for 1 {exchange.to}."
+  } else {
+    "Exchanged: 1 {exchange.from} for 1 {exchange.to}."
+  }
 }
 
 fn gain(change: Str, sessions: Size) -> Text {

@@ -1,5 +1,5 @@
 // spacing STUDIO COURSE [--attended DATE]... [--missed DATE]... [--restart]
-//   [--restart-kind KIND]... [--release DATE]... [--fix DATE=KIND]...
+//   [--restart-kind KIND]... [--release DATE]... [--fix DATE=KIND]... [--exchange FROM=TO]...
 //
 // Records what has happened, plans the rest of the course, saves it and prints it.
 import cli
@@ -9,7 +9,7 @@ import spacing { Proposal }
 import system
 import time { Date }
 import zone
-import spacing/course { Course, Visit }
+import spacing/course { Course, Exchange, Visit }
 import spacing/report
 import spacing/studio { Studio }
 
@@ -23,6 +23,7 @@ data Options {
   restart_kind: List<Text>,  // the same, for just her visits of this kind
   release: List<Date>,       // let the visit that's fixed on this date be moved again
   fix: List<Fixing>,         // give a session of this kind this date, and plan the rest around it
+  exchange: List<Trade>,     // trade one unused session for one of another kind
   today: Date?,              // plan from this date, in place of the clock's
   dry_run: Bool,             // print the plan without saving it
 }
@@ -35,6 +36,7 @@ Options is cli.Cli {
   restart_kind as "--restart-kind KIND",
   release as "--release DATE",
   fix as "--fix DATE=KIND",
+  exchange as "--exchange FROM=TO",
   today as "--today DATE"
 }
 
@@ -51,13 +53,29 @@ Fixing is Shown, FromText {
   }
 }
 
+data Trade { from: Text, to: Text }
+
+Trade is Shown, FromText {
+  misfit = "must be two kinds, as in laser=facial"
+
+  fn text(self) -> Text { "{@from}={@to}" }
+
+  fn read(text: Str) -> Trade? {
+    (from, rest) = text.cut('=')
+    to = try rest
+    if from.is_empty() or to.is_empty() { none } else { Trade { from, to } }
+  }
+}
+
+data Outcome { proposal: Proposal, exchanges: List<Exchange> }
+
 type BadFile { name: Text, problem: json.Error }
 
 BadFile is Shown {
   fn text(self) -> Text { "{@name}: {@problem}" }
 }
 
-fn run(options: Options) -> Proposal {
+fn run(options: Options) -> Outcome {
   claim if options.dry_run { io.update never called }
   claim never uses files except [files.read, io.update]  // So a dry run has no other way to save.
 
@@ -69,17 +87,17 @@ fn run(options: Options) -> Proposal {
   path = options.course.path()
   if options.dry_run { return propose(options, studio, io.read(path), today) }
 
-  var saved: Proposal? = none
+  var saved: Outcome? = none
   io.update(path, contents => {
-    proposal = propose(options, studio, contents else fail io.error(path, :missing), today)
-    saved = proposal
-    concat([json.pretty(json.encode(proposal.course)), "\n"])
+    outcome = propose(options, studio, contents else fail io.error(path, :missing), today)
+    saved = outcome
+    concat([json.pretty(json.encode(outcome.proposal.course)), "\n"])
   })
 
   saved else panic("an update that succeeds has made a proposal")
 }
 
-fn propose(options: Options, studio: Studio, course_json: [u8], today: Date) -> Proposal {
+fn propose(options: Options, studio: Studio, course_json: [u8], today: Date) -> Outcome {
   // A restart only lifts the gaps after visits that are on record, so attendance comes first.
   claim before Course.attend(_, _, _) {
     Course.restart never called and Course.restart_kind never called
@@ -99,7 +117,14 @@ fn propose(options: Options, studio: Studio, course_json: [u8], today: Date) -> 
   for kind in options.restart_kind { course.restart_kind(kind, today) }
   for date in options.release { course.release(date) }
   for fixing in options.fix { course.fix(fixing.visit) }
-  spacing.plan(studio, course, today)
+
+  // These come last, since the visit that she gives up depends on which are used, missed and fixed.
+  var exchanges = List<Exchange>()
+  for trade in options.exchange {
+    exchanges.push(course.exchange(studio, trade.from, trade.to, today))
+  }
+
+  Outcome { proposal: spacing.plan(studio, course, today), exchanges }
 }
 
 fn report_error(exit_code: u8, message: Str) -> u8 {
@@ -108,7 +133,10 @@ fn report_error(exit_code: u8, message: Str) -> u8 {
 
 fn main() -> u8 {
   options = cli.read<Options>("spacing") catch e { return cli.report(e) }
-  proposal = run(options) catch e { return report_error(2, "{e}") }
-  io.write_stdout(report.text(proposal)) catch e { return report_error(3, "output was lost: {e}") }
+  Outcome { proposal, exchanges } = run(options) catch e { return report_error(2, "{e}") }
+  io.write_stdout(report.text(proposal, exchanges)) catch e {
+    return report_error(3, "output was lost: {e}")
+  }
+
   if proposal.unplaced.is_empty() { 0 } else { 1 }
 }
