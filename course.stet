@@ -8,7 +8,8 @@ import json { Json }
 import time { Date }
 import ./calendar { Span, Weekday }
 import ./promises {
-  are_restarts_made, has_true_records, is_made_by, is_settled, is_since_restart, undoes_no_restart,
+  are_restarts_made, has_true_records, is_covered, is_first_to_go, is_made_by, is_settled,
+  is_since_restart, undoes_no_restart,
 }
 import ./studio { Kind, Studio, StudioError }
 
@@ -204,6 +205,56 @@ pub data Exchange { from: Kind, to: Kind, given_up: Visit? }
 // any misses first, so that she gives up a missed visit and not one that she can still come to.
 pub fn Course.exchange(edit self, studio: Studio, from: Str, to: Str, today: Date) -> Exchange
     fails CourseError | StudioError {
+  spec dated = count_of(old @used, from) + count_of(old @planned, from)
+
+  claim if fails { identical(self, old self) }
+  claim identical(self, Course { ..old self, sessions: @sessions, planned: @planned })
+
+  // She has one fewer of the first kind and one more of the second, and no kind leaves her package.
+  claim if succeeds {
+    result.from == from and result.to == to and every kind: Kind {
+      @bought(kind) == (old self).bought(kind) - Int(kind == from) + Int(kind == to)
+        and @sessions.has(kind) == ((old @sessions).has(kind) or kind == to)
+    }
+  }
+
+  // She only gives up a visit if every session of that kind has a date. The others stay.
+  claim if succeeds {
+    if result.given_up is some(given_up) {
+      dated == (old self).bought(from)
+        and is_first_to_go(old self, from, given_up)
+        and any at, visit in old @planned {
+          visit == given_up and @planned == (old @planned).without(at)
+        }
+    } else {
+      dated < (old self).bought(from) and @planned == old @planned
+    }
+  }
+
+  // It never changes how many sessions she has in all, or takes one that she has used or fixed.
+  claim @sessions.values().sum() == (old @sessions).values().sum()
+  claim every kind: Kind { is_covered(self, kind) or not is_covered(old self, kind) }
+  claim if succeeds {
+    count_of(@used, from) + @fixed.count(visit => visit.kind == from) <= @bought(from)
+  }
+
+  // She never loses a fixed visit, or a past one that she may have had.
+  claim every visit in old @planned {
+    if @fixed.has(visit) or (visit.date < today and not @missed.has(visit.date)) {
+      @planned.has(visit)
+    }
+  }
+
+  // One that's allowed is only refused for a fault in her records, a count that can't grow, or a
+  // fixed visit of that kind.
+  spec is_allowed = from != to
+    and studio.recovery_days.has(to)
+    and count_of(old @used, from) < (old self).bought(from)
+  claim if succeeds { is_allowed }
+  claim if is_allowed and is_covered(old self, from) and is_settled(old @planned, @missed, today) {
+    succeeds or @bought(to) == 1 << 56 or any visit in @fixed { visit.kind == from }
+  }
+
   if from == to { fail CourseError.same_kind(from) }
   studio.validate_kind(to)
   one_more = Size.of(@bought(to) + 1) else fail CourseError.too_many(to)

@@ -202,6 +202,17 @@ spec fn is_her_weekday(course: Course, date: Date) -> Bool {
   any weekday in weekdays { Int(weekday) + 1 == date.weekday() }
 }
 
+// The visit that an exchange takes. Of those that aren't fixed, a missed one goes before any other,
+// and then a later one before an earlier.
+pub spec fn is_first_to_go(course: Course, kind: Str, visit: Visit) -> Bool {
+  is_missed = course.missed.has(visit.date)
+  visit.kind == kind and not course.fixed.has(visit) and every other in course.planned {
+    if other.kind == kind and not course.fixed.has(other) {
+      if course.missed.has(other.date) == is_missed { other.date <= visit.date } else { is_missed }
+    }
+  }
+}
+
 // Every gap is between kinds that the studio offers, and is given once.
 pub spec fn has_clear_gaps(studio: Studio) -> Bool {
   every at, gap in studio.gaps {

@@ -107,6 +107,11 @@ fn propose(options: Options, studio: Studio, course_json: [u8], today: Date) -> 
   claim before Course.miss(_, _) { Course.fix never called and Course.release never called }
   claim before Course.release(_, _) { Course.fix never called }
 
+  // Which visit she gives up depends on which are used, missed and released.
+  claim before Course.attend(_, _, _) { Course.exchange never called }
+  claim before Course.miss(_, _) { Course.exchange never called }
+  claim before Course.release(_, _) { Course.exchange never called }
+
   var course = json.decode_strict<Course>(course_json) catch problem {
     fail BadFile { name: "{options.course}", problem }
   }
@@ -118,7 +123,6 @@ fn propose(options: Options, studio: Studio, course_json: [u8], today: Date) -> 
   for date in options.release { course.release(date) }
   for fixing in options.fix { course.fix(fixing.visit) }
 
-  // These come last, since the visit that she gives up depends on which are used, missed and fixed.
   var exchanges = List<Exchange>()
   for trade in options.exchange {
     exchanges.push(course.exchange(studio, trade.from, trade.to, today))
