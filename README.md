@@ -40,12 +40,17 @@ If a maximum gap holds sessions back, the report says so, and what a restart wou
     Past the maximum: the booster on 2027-03-29 is 42 days after the booster on 2027-02-15, where the maximum is 35.
     Warning: the laser on 2027-01-11 is 7 days after the laser on 2027-01-04, where the minimum is 21.
 
-`--fix 2027-04-28=facial` gives one of her sessions that date, whatever her weekdays and notice, and plans the rest around it. Its row says `fixed` until she attends it, misses it or releases it with `--release 2027-04-28`. Both options can be repeated. A run records attendance and misses, then restarts, then releases, then fixes. If a fixed visit can't be kept, the run is refused with its date and the reason. Where sessions are unplaced, the report says what her diary costs, once it's certain that no more fit as things are:
+`--fix 2027-04-28=facial` gives one of her sessions that date, whatever her weekdays and notice, and plans the rest around it. Its row says `fixed` until she attends it, misses it or releases it with `--release 2027-04-28`. Both options can be repeated. A run records attendance and misses, then restarts, then releases, then fixes, then exchanges. If a fixed visit can't be kept, the run is refused with its date and the reason. Where sessions are unplaced, the report says what her diary costs, once it's certain that no more fit as things are:
 
     Coming on any weekday, without notice, would make room for 2 more sessions.
     Releasing her fixed visits would make room for 1 more session.
 
-It exits with 0 if every session has a date, with 1 if some don't (the plan is still saved), with 2 for wrong input, a fixed visit that can't be kept or a file that can't be read or saved (nothing is saved then), and with 3 if the plan couldn't be printed.
+`--exchange laser=facial` trades one unused laser for a facial, or for any other kind that the studio offers, and can be repeated. She gives up a laser that has no date, or else the latest one that this run records as missed, or else her last planned one that isn't fixed. The course is then planned as usual, and the exchange stands even if the new session doesn't fit. That run's report has a line for each:
+
+    Exchanged: 1 laser for 1 facial.
+    Exchanged: the laser on 2027-03-23 for 1 facial.
+
+It exits with 0 if every session has a date, with 1 if some don't (the plan is still saved), with 2 for wrong input, an exchange that can't be made, a fixed visit that can't be kept or a file that can't be read or saved (nothing is saved then), and with 3 if the plan couldn't be printed.
 
 ## The files
 Both are JSON, and examples/ has one of each. Where a list has days, each is a date or a run such as `"2027-02-06..2027-02-09"`, which includes both ends.
@@ -59,7 +64,7 @@ Both are JSON, and examples/ has one of each. Where a list has days, each is a d
 
 | Course | |
 |-|-|
-| `bought_on`, `sessions` | The date, and how many of each kind |
+| `bought_on`, `sessions` | The date, and how many of each kind. An exchange changes the numbers |
 | `trips` | Days when she can't visit |
 | `protected` | Days when she mustn't be treated or recovering |
 | `big_day` | A protected date before which the course has to finish |
@@ -80,7 +85,7 @@ import studio/spacing/studio { Gap, Studio }
 fn main() {
   today = Date { year: 2027, month: 1, day: 4 }
   studio = Studio {
-    recovery_days: Map.of_pairs([("laser", 5)]),
+    recovery_days: Map.of_pairs([("laser", 5), ("facial", 0)]),
     gaps: [Gap { from: "laser", to: "laser", min_days: 21, max_days: 45 }],
     validity_days: 90,
   }
@@ -91,10 +96,16 @@ fn main() {
   course.fix(course.planned[1])  // Or any Visit. course.release(date) undoes it.
   repaired = spacing.repair(studio, course, [course.planned[0].date], today)
   Console.print(report.text(repaired))  // Or read its course, changes and unplaced.
+
+  course = repaired.course
+  exchange = course.exchange(studio, "laser", "facial", today)
+  Console.print(report.text(spacing.plan(studio, course, today), [exchange]))
 }
 ```
 
 A proposal has all that the report says as data, including `past_maximum`, `too_close`, `gained_by_restart`, `restart_gains_nothing`, `gained_by_any_day`, `gained_by_releasing` and its course's `fixed`. If a fixed visit can't be kept, `plan` and `repair` fail with a `refusal.Refusal`, which has that `visit` and the `obstacle`.
+
+`exchange` returns an `Exchange`, whose `given_up` is the visit, or none if the session had no date. To exchange a missed visit, call `course.miss`, then `exchange`, and then `plan` in place of `repair`.
 
 The search places as many sessions as it can, and then moves as few as it can. A usual package takes a few milliseconds, and one that's too tight to fit takes up to a few seconds. The work is limited (`effort`), so a tight package may get a plan that's a session short or has a needless move. `is_best` says when that has been ruled out, and the report says when it hasn't. Working out what a restart, any weekday or releasing would gain takes one more search each, with the same effort. With fixed visits, smaller searches find a first plan, the visit at fault, and the reasons for unplaced sessions. Memory grows with the sessions times the days up to the last date that's named or the end of her notice, within the package's validity.
 
@@ -107,7 +118,9 @@ The proofs are about calls that return. They don't show that the search never st
 - Attending moves the visit on that date from planned to used, and leaves every other visit as it was.
 - Attending, missing or releasing a fixed visit ends that fixing, and none on another day. Fixing a visit ends none, and fixing it again changes nothing. A release is refused just when no visit is fixed on that date.
 - A restart lifts the maximum gaps after all the visits that she's had, and after none that's planned. A restart of one kind does so for her visits of that kind, and changes nothing for another kind's. It's refused just when her package doesn't list the kind. Neither brings back a gap that was lifted after a used visit.
-- The command records attendance before it restarts anything, misses before it releases or fixes anything, and releases before it fixes.
+- An exchange leaves her one fewer of one kind and one more of the other, and as many in all. It takes no used session, no fixed visit, and no past visit unless it was missed. It takes a session with no date if there is one, or else the latest missed visit that's still in the plan, or else the last planned one, passing over any that's fixed. It returns that visit, and changes no other. One that's refused changes nothing.
+- An exchange is refused if the kinds are the same, the studio doesn't offer the new one, or she has none of the old one unused. Any other is made, unless a visit of the old kind is fixed, more of it are used or planned than were bought, a past visit is neither attended nor missed, or she already has 2^56 of the new kind. That fixed visits stop an exchange only when they need all her unused sessions of that kind is only tested. Planning afterward may still be refused for a fixed visit.
+- The command records attendance before it restarts anything, misses before it releases or fixes anything, and releases before it fixes. It records attendance, misses and releases before it exchanges anything.
 - A proposal's `past_maximum` has just the planned waits that are longer than a maximum gap, and its `too_close` just the pairs of used visits that are closer than their minimum, with the true days and limits. Their order, and how many times each is listed, are only tested.
 - A course with no fixed visits is refused just when a kind is unknown, a gap is given twice, more sessions are used or planned than were bought, a used visit or a restart is dated after today (a restart after today's visit is dated tomorrow), or a past visit is neither attended nor missed. A repair is also refused for a date that has no visit. The only other refusal names one of her fixed visits. That it's deserved is only tested.
 - A proposal's `clashes` are just the used visits whose recovery reaches a protected day or the big day, today or later.
@@ -129,4 +142,4 @@ Used visits that were too close don't fail that check, and the wait after the la
   - small random courses, and ones that last far longer than they need, with and without weekdays, notice and fixed visits. Only on small ones is it tested that no gain, or lack of one from a restart, goes unsaid;
   - plans and repairs of two to four kinds with three to eight sessions left of each, and gaps of days in place of weeks. Sixty set packages have to get the best plan and repair, and forty more the best plan around fixed visits, or a true refusal. Random ones, with the search cut short, have to say nothing false;
   - repairs of two kinds at a time, with the sample studio's own gaps.
-- The list of changes, the report and the rest of the command: what it reads and saves, two runs at once and a crash during a save. test/busy_year.py runs the built program through 60 sessions and 8 missed visits, test/her_diary.py through a year of fixing visits, and test/as_a_library.sh runs the example above in a new program.
+- The list of changes, the report and the rest of the command: what it reads and saves, two runs at once and a crash during a save. test/busy_year.py runs the built program through 60 sessions and 8 missed visits, test/her_diary.py through a year of fixing visits, test/many_exchanges.py through some 5,000 exchanges in one run, and test/as_a_library.sh runs the example above in a new program.
