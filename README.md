@@ -110,19 +110,32 @@ A proposal has all that the report says as data, including `past_maximum`, `too_
 The search places as many sessions as it can, and then moves as few as it can. A usual package takes a few milliseconds, and one that's too tight to fit takes up to a few seconds. The work is limited (`effort`), so a tight package may get a plan that's a session short or has a needless move. `is_best` says when that has been ruled out, and the report says when it hasn't. Working out what a restart, any weekday or releasing would gain takes one more search each, with the same effort. With fixed visits, smaller searches find a first plan, the visit at fault, and the reasons for unplaced sessions. Memory grows with the sessions times the days up to the last date that's named or the end of her notice, within the package's validity.
 
 ## What's proved, checked and tested
-The proofs are about calls that return. They don't show that the search never stops the program, or that it places anything. promises.stet has the rules as the claims state them.
+The proofs are about calls that return. They don't show that the search never stops the program, or that it places anything. Except where the command is named, they're about the library: that the command carries out each option, and saves and prints the answer, is only tested. promises.stet has the rules as the claims state them.
 
 **Proved**
 - In every plan that's returned, the sessions used, planned and unplaced add up to the number bought, for each kind. That the search doesn't plan too many is one of the checks below.
 - Planning changes nothing in a course but its planned visits. A repair also adds the days that it's given to the missed ones, and forgets none that was missed earlier. It ends the fixings on those days, and no others.
 - Attending moves the visit on that date from planned to used, and leaves every other visit as it was.
 - Attending, missing or releasing a fixed visit ends that fixing, and none on another day. Fixing a visit ends none, and fixing it again changes nothing. A release is refused just when no visit is fixed on that date.
-- A restart lifts the maximum gaps after all the visits that she's had, and after none that's planned. A restart of one kind does so for her visits of that kind, and changes nothing for another kind's. It's refused just when her package doesn't list the kind. Neither brings back a gap that was lifted after a used visit.
-- An exchange leaves her one fewer of one kind and one more of the other, and as many in all. It takes no used session, no fixed visit, and no past visit unless it was missed. It takes a session with no date if there is one, or else the latest missed visit that's still in the plan, or else the last planned one, passing over any that's fixed. It returns that visit, and changes no other. One that's refused changes nothing.
-- An exchange is refused if the kinds are the same, the studio doesn't offer the new one, or she has none of the old one unused. Any other is made, unless a visit of the old kind is fixed, more of it are used or planned than were bought, a past visit is neither attended nor missed, or she already has 2^56 of the new kind. That fixed visits stop an exchange only when they need all her unused sessions of that kind is only tested. Planning afterward may still be refused for a fixed visit.
-- The command records attendance before it restarts anything, misses before it releases or fixes anything, and releases before it fixes. It records attendance, misses and releases before it exchanges anything.
+- A restart lifts the maximum gaps after all the visits that she's had, and after none that's planned. No restart brings back a gap that was lifted after a used visit.
+- A restart of one kind does the same for her visits of that kind, and changes nothing for another kind's. It's refused just when her package doesn't list the kind.
+- An exchange leaves her one fewer of one kind and one more of the other, and as many in all. One that's refused changes nothing.
+- An exchange takes a session with no date if there is one, or else the latest missed visit that's still in the plan, or else the last planned one that isn't fixed. It returns the visit that it took. It never takes a used session, a fixed visit, or a past visit that isn't recorded as missed.
+- The exchange itself changes no other visit. The planning that follows is a separate step, which may move or drop visits, or be refused.
+- An exchange is refused if the kinds are the same, the studio doesn't offer the new one, or she has none of the old one unused. Otherwise it's made, with these possible exceptions:
+  - a visit of the old kind is fixed. That this stops it only when all her unused sessions of that kind are fixed is only tested;
+  - more of the old kind are used or planned than were bought;
+  - a past visit is neither attended nor missed;
+  - she already has 2^56 of the new kind.
+- In one run of the command, attendance never comes after a restart or an exchange. A miss never comes after a release, a fix or an exchange. A release never comes after a fix or an exchange. The rest of the order is only tested.
 - A proposal's `past_maximum` has just the planned waits that are longer than a maximum gap, and its `too_close` just the pairs of used visits that are closer than their minimum, with the true days and limits. Their order, and how many times each is listed, are only tested.
-- A course with no fixed visits is refused just when a kind is unknown, a gap is given twice, more sessions are used or planned than were bought, a used visit or a restart is dated after today (a restart after today's visit is dated tomorrow), or a past visit is neither attended nor missed. A repair is also refused for a date that has no visit. The only other refusal names one of her fixed visits. That it's deserved is only tested.
+- Planning a course with no fixed visits is refused just when:
+  - her package or a gap names a kind that the studio doesn't offer, or a gap is given twice;
+  - more sessions are used or planned than were bought;
+  - a used visit or a restart is dated after today, though a restart may be dated tomorrow if she's had a visit today;
+  - a past visit is neither attended nor missed;
+  - or a repair is given a date that has no visit.
+- With fixed visits, the only other refusal names one of them. That it's deserved is only tested.
 - A proposal's `clashes` are just the used visits whose recovery reaches a protected day or the big day, today or later.
 - A dry run writes no file.
 
