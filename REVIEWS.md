@@ -20,3 +20,39 @@ None of these breaks a written rule, but each could hurt a client. They use the 
 4. **An exchange is saved even when it's of no use, and a repeat trades again.** A package that expired months ago still trades a laser for a facial, and exits with 1. Running the same command twice trades two sessions. That's easy to do after exit code 1 or 3, which look like failures but have saved. Should the report say that the exchange was saved?
 5. **A miss can't be taken back.** After `--missed 2027-01-04` by mistake on the sample bride, `--attended 2027-01-04` says "no visit is planned". Until her file is edited by hand, the laser that she had binds no gap.
 6. **A search that's cut short can cost a session or a fixed date.** One package of 8 kinds got 32 sessions where 33 fit, and two runs with 11 and 13 kinds were refused for a fixed visit that wasn't ruled out. Each said that the search was incomplete, but the command has no way to ask for more effort.
+
+## 2027-01-07, second review, at d287bbe
+One bug found.
+
+### Bug: fixing one late visit cancels ten others, though every session fits
+**Input.** studio.json is the sample studio with two changes: `"validity_days": 365`, and `"max_days": 14` in the gap from laser to booster. course.json is:
+
+    {"bought_on": "2027-01-04", "sessions": {"laser": 8, "peel": 5, "booster": 2, "facial": 4}}
+
+The first two of these runs exit with 0, and leave 18 visits planned.
+
+    spacing studio.json course.json --today 2027-01-04
+    spacing studio.json course.json --today 2027-01-05 --attended 2027-01-04
+    spacing studio.json course.json --today 2027-01-05 --fix 2027-10-26=booster
+
+**The right answer.** The third run should plan all 18, and exit with 0, since the rest is planned around a fixed visit with the most sessions and then the fewest moves. Her lasers have to spread out. But even with the laser dates that the program chose, all 18 fit, and the facials on 01-07, 02-10 and 05-20 and the peel on 05-03 can stay.
+
+**What it did.** In half a second it planned just the 7 lasers and the fixed booster, saved that, and exited with 1. It dropped all 5 peels, all 4 facials and the other booster, with "No place was found among the other treatments", though up to six weeks lie empty between the lasers. The same command, run again, places all 18. But her old dates are gone from the file by then, so nine of the ten come back on other days.
+
+The report does say that not every order was tried. But README.md allows for "a session short" or "a needless move" in a tight package, and point 6 above saw no more than that. This is over half of her bookings, and a facial in two days' time is cancelled with nothing in its way. The library gives the same 8 at its default effort, and 18 at four times that.
+
+**How often.** In some 137,000 runs that fixed one visit of a course under way, at random studios with 3 to 5 kinds and a maximum gap between two kinds, 170 left out two or more sessions that the next run placed. Of those, 65 left out ten or more, and the worst planned 8 where 32 fit. It wasn't seen in 78,000 runs with the sample studio's own gaps.
+
+### What else was tried
+- **Courses followed through time:** some 9,900 runs on 900 courses of real size, with narrow gaps, maximums between kinds, few weekdays and years of closing days. A separate checker found every plan sound. Each plan was probed by adding a session and by putting a moved visit back, and the quick ones by planning again and by reversing the kinds. None that was given as the best was beaten. Fifteen had a needless move, and all of those said that the search was incomplete. No run panicked or took over 12 seconds.
+- **Taking the report's advice:** some 4,000 lines on what a restart, any weekday or releasing would gain. Each gained just what it said.
+- **Against the program as it was** before exchanges, and before her diary: 1,700 runs on the files that it saved gave the same reports and exit codes, about as fast.
+- **Files edited by hand:** 4,000 with unsorted visits, two on a day, and visits before the purchase or after expiry. Each got a sound plan, or was refused with nothing saved.
+- **Saving:** an edit during a run is kept, and the exchange is made once. A kill during the search, or a failed write, leaves the file as it was. Closed standard streams, a private file, and long or odd file names did no harm.
+- **Options and the clock:** repeated, misspelled and malformed options, and eleven ways to set the time zone, at an hour when Seoul's date isn't UTC's.
+
+### For the owner to decide
+Neither breaks a written rule. Both start from the sample bride, planned with `--today 2027-01-04`.
+
+7. **Today's visit is moved even if she has already had it.** She has her laser on 01-04, and asks at the desk to protect 01-09. If that's entered and run before `--attended`, the laser moves to 04-13, with no warning that her recovery reaches 01-09. `--attended 2027-01-04` then says "no visit is planned". Should moving today's visit come with a warning?
+8. **A mistyped big day erases her bookings.** With 2026-05-01 for 2027-05-01, the next run drops all 14 visits and saves that. Their dates are then only in that run's report. Should a big day before the purchase be refused?
