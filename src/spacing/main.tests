@@ -4,6 +4,7 @@ import server/scenarios {
 }
 import json
 import random
+import spacing/calendar { PositiveDays }
 import /model
 import /samples { course_of, date, span, visit }
 
@@ -743,5 +744,41 @@ test "two desks that exchange her only session act as if they took turns" with s
       "studio course --today 2027-01-04 --exchange laser=facial",
       "studio course --today 2027-01-04 --exchange laser=peel",
     )
+  })
+}
+
+// Plans a package that lasts a year, at a studio where `kind` has to come soon after a laser. She
+// then has her first visit.
+fn start_a_year(kind: Str, max_days: PositiveDays, sessions: [(Text, Size)]) {
+  var studio = Studio { ..samples.seoul_studio(), validity_days: 365 }
+  for edit gap in studio.gaps {
+    if gap.from == "laser" and gap.to == kind { gap.max_days = max_days }
+  }
+
+  write_file("studio", json.encode(studio))
+  write_course(course_of(sessions))
+  expect spacing("--today 2027-01-04").exit_code == 0
+  expect spacing("--today 2027-01-05 --attended 2027-01-04").exit_code == 0
+}
+
+test "fixing a late visit cancels no other, and leaves her next facial alone" with scenarios {
+  set_time_limit(120s)
+  with_tool(() => {
+    (fixed, max_days, bought) = each(
+      (visit("booster", "2027-10-26"), 14, [8, 5, 2, 4]),
+      (visit("booster", "2027-09-28"), 11, [6, 3, 2, 2]),
+      (visit("peel", "2027-11-10"), 21, [8, 1, 3, 8]),
+    )
+
+    kinds = samples.seoul_studio().recovery_days.keys()
+    start_a_year(fixed.kind, max_days, List.filled_by(4, at => (kinds[at], Size(bought[at]))))
+    options = "--today 2027-01-05 --fix {fixed.date}={fixed.kind}"
+    run = spacing(options)
+    planned = saved_course().planned
+    expect planned.size == bought.sum() - 1 and planned.has(visit("facial", "2027-01-07"))
+    expect run.exit_code == 0 and not run.stdout.contains("Dropped")
+
+    expect spacing(options).exit_code == 0
+    expect saved_course().planned == planned
   })
 }
