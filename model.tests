@@ -274,6 +274,25 @@ pub fn World.score(self, planned: [Visit]) -> (Int, Int) {
   (planned.size, planned.count(visit => @course.planned.has(visit)))
 }
 
+// Every better plan that differs from this one in a single visit. It has one more, on any day, or
+// has one back on an old date.
+pub fn World.simple_gains(self, planned: [Visit]) -> List<List<Visit>> {
+  var plans = List<List<Visit>>()
+  for number in number_of(@today)..number_of(@course.bought_on) + @studio.validity_days {
+    for kind, _ in @course.sessions { plans.push(planned + [Visit { date: day(number), kind }]) }
+  }
+
+  for lost in @course.planned.filter(visit => not planned.has(visit)) {
+    for moved in planned.filter(
+      visit => visit.kind == lost.kind and not @course.planned.has(visit)
+    ) {
+      plans.push(planned.filter(visit => visit != moved) + [lost])
+    }
+  }
+
+  plans.map(plan => plan.sorted_by(visit => visit.date)).filter(plan => @allows(plan))
+}
+
 // All that plans can come to. A key has the sessions placed of each kind, in the course's order,
 // and its value is the most old visits that such a plan keeps.
 pub type Outcomes = Map<List<Int>, Int>

@@ -566,3 +566,28 @@ test "a search that misses a plan for her fixed visits says that it was cut shor
 
   expect missed > 0
 }
+
+fn expect_no_simple_gain(world: World) {
+  for effort in [0, little_effort] {
+    proposal = world.proposal(effort) catch Refusal(_) { continue }
+    expect world.simple_gains(proposal.course.planned).first() is none
+  }
+}
+
+test "no small plan lacks a session or an old date that could simply be given" {
+  for seed in 0..3_000 {
+    var world = model.random_world(seed)
+    world.course.planned = world.random_visits(seed)
+    if seed % 2 == 0 { world.limit_her_days(seed) }
+    if seed % 3 == 0 { world.fix_some(seed, 3) }
+    expect_no_simple_gain(world)
+  }
+}
+
+test "no long plan lacks a session or an old date that could simply be given" (seed: u32) {
+  set_time_limit(120s)
+  expect_no_simple_gain(model.long_world(seed))
+  expect_no_simple_gain(after_a_miss(model.long_world(seed), seed))
+  expect_no_simple_gain(long_world_with_diary(seed))
+  expect_no_simple_gain(model.quiet_world(seed))
+}
