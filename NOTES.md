@@ -15,6 +15,7 @@
 9. A visit that I've fixed keeps its date and kind until I attend it, miss it or release it.
 10. Unless I fixed the visit, I'm never booked on a weekday when I can't come, or given a new date with less notice than I asked for.
 11. An exchange never changes how many sessions I have in all, and never takes one that I've used.
+12. I never lose a session that could simply be added to my plan, or a date that could simply be given back.
 
 ## Other rules
 - There's one session a day. Treatments that are given together should be sold as a kind of their own.

@@ -107,7 +107,7 @@ A proposal has all that the report says as data, including `past_maximum`, `too_
 
 `exchange` returns an `Exchange`, whose `given_up` is the visit, or none if the session had no date. To exchange a missed visit, call `course.miss`, then `exchange`, and then `plan` in place of `repair`.
 
-The search places as many sessions as it can, and then moves as few as it can. A usual package takes a few milliseconds, and one that's too tight to fit takes up to a few seconds. The work is limited (`effort`), so a tight package may get a plan that's a session short or has a needless move. `is_best` says when that has been ruled out, and the report says when it hasn't. Working out what a restart, any weekday or releasing would gain takes one more search each, with the same effort. With fixed visits, smaller searches find a first plan, the visit at fault, and the reasons for unplaced sessions. Memory grows with the sessions times the days up to the last date that's named or the end of her notice, within the package's validity.
+The search places as many sessions as it can, and then moves as few as it can. A usual package takes a few milliseconds, and one that's too tight to fit takes up to a few seconds. The work is limited (`effort`), so a tight package, or one with a late fixed visit, may get fewer sessions or more moves than the best plan has. `is_best` says when that has been ruled out, and the report says when it hasn't. But at any effort, no session is left out that could be added, and no visit is moved that could go back to its old date, with every other visit staying where it is. Working out what a restart, any weekday or releasing would gain takes one more search each, with the same effort. With fixed visits, smaller searches find a first plan, the visit at fault, and the reasons for unplaced sessions. Memory grows with the sessions times the days up to the last date that's named or the end of her notice, within the package's validity.
 
 ## What's proved, checked and tested
 The proofs are about calls that return. They don't show that the search never stops the program, or that it places anything. Except where the command is named, they're about the library: that the command carries out each option, and saves and prints the answer, is only tested. promises.stet has the rules as the claims state them.
@@ -155,4 +155,5 @@ Used visits that were too close don't fail that check, and the wait after the la
   - small random courses, and ones that last far longer than they need, with and without weekdays, notice and fixed visits. Only on small ones is it tested that no gain, or lack of one from a restart, goes unsaid;
   - plans and repairs of two to four kinds with three to eight sessions left of each, and gaps of days in place of weeks. Sixty set packages have to get the best plan and repair, and forty more the best plan around fixed visits, or a true refusal. Random ones, with the search cut short, have to say nothing false;
   - repairs of two kinds at a time, with the sample studio's own gaps.
+- That no session could simply be added, and no old date given back. The model tries every such change to small and long plans whose search was cut short.
 - The list of changes, the report and the rest of the command: what it reads and saves, two runs at once and a crash during a save. test/busy_year.py runs the built program through 60 sessions and 8 missed visits, test/her_diary.py through a year of fixing visits, test/many_exchanges.py through some 5,000 exchanges in one run, and test/as_a_library.sh runs the example above in a new program.

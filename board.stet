@@ -28,7 +28,8 @@ pub data Spacing {
   due: Int?,
 }
 
-pub data Fixed { day: Int, series: Size }
+// A visit, by its day and its series.
+pub data Slot { day: Int, series: Size }
 
 // No plan may place fewer sessions of this series. It's for asking whether that many could fit.
 pub data Quota { series: Size, least: Size }
@@ -38,7 +39,7 @@ pub data Board {
   days: Size,
   series: List<Series>,
   // The visits that every plan has to have, in order.
-  fixed: List<Fixed>,
+  fixed: List<Slot>,
   quota: Quota? = none,
   // A plan scores this for each session that it places, and 1 more for each visit that it doesn't
   // move. It's enough that one more session outweighs any number of moves.
@@ -50,7 +51,7 @@ pub fn Board.new(studio: Studio, course: Course, today: Date) -> Board {
   start = max(today, course.bought_on)
   days = days_worth_trying(studio, course, start, today)
   kinds = course.sessions.keys()
-  fixed = course.fixed.map(visit => Fixed {
+  fixed = course.fixed.map(visit => Slot {
     day: days_between(start, visit.date),
     series: kinds.find(visit.kind) else panic("it was bought"),
   })
@@ -82,6 +83,22 @@ pub fn Board.new(studio: Studio, course: Course, today: Date) -> Board {
 
 pub fn Board.date_of(self, day: Int) -> Date {
   @start.plus_days(day) else panic("a board ends within the calendar")
+}
+
+// The booked days of every series, in order.
+pub fn Board.old_visits(self) -> List<Slot> {
+  var visits = List<Slot>()
+  for index, series in @series {
+    visits.extend(series.booked.map(day => Slot { day, series: index }))
+  }
+
+  visits.sorted_by(visit => visit.day)
+}
+
+pub fn Board.is_booked(self, visit: Slot) -> Bool { @series[visit.series].booked.has(visit.day) }
+
+pub fn Board.score(self, visits: [Slot]) -> Int {
+  visits.size * @session_worth + visits.count(visit => @is_booked(visit))
 }
 
 // Whether a maximum gap is running from any used visit.

@@ -4,7 +4,7 @@
 // pulls the first one after it. So pushing until nothing moves gives the earliest dates for that
 // order, and if a visit falls off the end, the order has no dates at all.
 
-import ./board { Board }
+import ./board { Board, Slot }
 
 pub data Step {
   series: Size,
@@ -64,6 +64,10 @@ pub fn Draft.followed_by(
   if @last_of[series] is some(previous) { next.steps[previous].successor = position }
   next.last_of[series] = position
   if next.settle(board) { next } else { none }
+}
+
+pub fn Draft.visits(self) -> List<Slot> {
+  @steps.map(step => Slot { day: step.day, series: step.series })
 }
 
 pub fn Draft.count_of(self, series: Size) -> Size { @steps.count(step => step.series == series) }

@@ -3,9 +3,10 @@
 // Trying every order would take too long, so each pass keeps a limited number of drafts. Passes get
 // wider until nothing that was set aside could beat the best plan, or the effort is spent.
 
-import ./board { Board }
+import ./board { Board, Slot }
 import ./draft { Draft }
 import ./outlook { Outlook }
+import ./polish
 
 // An amount of work. It's counted and not timed, so the same input always gives the same plan.
 pub const default_effort = 500_000_000
@@ -15,8 +16,8 @@ const first_width = 32
 const effort_for_each_draft = 1_000_000
 const widening = 4
 
-// No plan scores more than `ceiling`, so the draft is known to be the best if it scores that.
-pub data Found { draft: Draft, score: Int, ceiling: Int }
+// No plan scores more than `ceiling`, so this one is known to be the best if it scores that.
+pub data Found { visits: List<Slot>, score: Int, ceiling: Int }
 
 // No plan places more sessions than this.
 pub fn Found.most_sessions(self, board: Board) -> Int { @ceiling / board.session_worth }
@@ -56,7 +57,9 @@ pub fn best_order(board: Board, effort: Int) -> Found? {
 
   var search = Search.new(board, start, takes_any: false)
   ceiling = search.widen(board, effort)
-  Found { draft: search.best, score: search.best_score, ceiling }
+  var visits = search.best.visits()
+  if search.best_score < ceiling { polish.improve(board, edit visits) }
+  Found { score: board.score(visits), visits, ceiling }
 }
 
 // Looks for any plan at all, which takes far less work than finding the best or ruling one out.
@@ -71,9 +74,9 @@ pub fn any_order(board: Board, effort: Int) -> Attempt {
 // The old visits that still keep the rules. The search starts from them, so that however little
 // effort there is, a sound plan is only ever changed for a better one.
 fn what_stands(board: Board) -> Draft {
-  var old_visits = List<(Int, Size)>(), draft = Draft.new(board)
-  for index, series in board.series { old_visits.extend(series.booked.map(day => (day, index))) }
-  for (day, series) in old_visits.sorted() {
+  var draft = Draft.new(board)
+  for visit in board.old_visits() {
+    Slot { day, series } = visit
     longer = draft.followed_by(board, series, day) else continue
     needed = longer.count_of(series) + longer.owed(board, series)
     if needed <= board.series[series].left { draft = longer }
@@ -84,8 +87,7 @@ fn what_stands(board: Board) -> Draft {
 
 fn Search.new(board: Board, take start: Draft, takes_any: Bool) -> Search {
   outlooks = List.filled_by(board.series.size, series => Outlook.new(board, series))
-  kept = start.steps.count(step => board.series[step.series].booked.has(step.day))
-  best_score = start.steps.size * board.session_worth + kept
+  best_score = board.score(start.visits())
   Search { outlooks, takes_any, best: start, best_score }
 }
 

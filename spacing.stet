@@ -47,7 +47,8 @@ pub data Proposal {
 }
 
 // Plans as many of the unused sessions as will fit, from today on. If the course has a plan
-// already, it moves as few of those visits as it can.
+// already, it moves as few of those visits as it can. Whatever the effort, no session could be
+// added and no visit could go back to an old date, with all the others staying where they are.
 pub fn plan(
   studio: Studio,
   course: Course,
@@ -114,8 +115,8 @@ pub fn plan(
   board = Board.new(studio, course, today)
   found = search.best_order(board, effort)
     else fail refusal.first_unreached(studio, course, today, effort)
-  planned = found.draft.steps.map(step => {
-    Visit { date: board.date_of(step.day), kind: board.series[step.series].kind }
+  planned = found.visits.map(slot => {
+    Visit { date: board.date_of(slot.day), kind: board.series[slot.series].kind }
   })
 
   proposed = Course { ..course, planned }
@@ -187,7 +188,7 @@ fn gain_from_releasing(studio: Studio, course: Course, today: Date, effort: Int)
 fn room_in(studio: Studio, course: Course, today: Date, effort: Int) -> (Int, Int) {
   board = Board.new(studio, course, today)
   found = search.best_order(board, effort) else panic("a sound plan is never refused")
-  (found.draft.steps.size, found.most_sessions(board))
+  (found.visits.size, found.most_sessions(board))
 }
 
 // Plans again after the visits on these dates were missed or called off.
