@@ -782,3 +782,65 @@ test "fixing a late visit cancels no other, and leaves her next facial alone" wi
     expect saved_course().planned == planned
   })
 }
+
+test "a laser that she had is recorded, though a run has moved it" with scenarios {
+  with_tool(() => {
+    before = plan_the_bride()
+    var record = "--today 2027-01-05 --attended 2027-01-04=laser"
+    var lines = "Recorded: the laser on 2027-01-04, in place of the one on 2027-04-13.\n"
+    if each(true, false) {
+      _ = spacing("--today 2027-01-05 --missed 2027-01-04")
+    } else {
+      edit_course(`"2027-03-13"`, `"2027-03-13", "2027-01-09"`)
+      _ = spacing("--today 2027-01-04")
+      record = "--today 2027-01-04 --attended 2027-01-04=laser"
+      lines += "Warning: recovery from the laser on 2027-01-04 reaches a protected day.\n"
+    }
+
+    run = spacing(record)
+    expect run.exit_code == 0 and run.stdout.ends_with("\n\n{lines}")
+    expect not run.stdout.contains("moved")
+    expect saved_course().used == before[..1] and saved_course().planned == before[1..]
+
+    expect spacing(record) == refusal("she already has a used visit on 2027-01-04")
+  })
+}
+
+test "a visit that came a day late takes the place of the one that she missed" with scenarios {
+  with_tool(() => {
+    _ = spacing("--today 2027-01-04")
+    expect spacing("--today 2027-01-05 --attended 2027-01-05=laser --missed 2027-01-04")
+      == CommandResult {
+        stdout: """
+          2027-01-05 tue  laser  1 of 3  used
+          2027-02-15 mon  laser  2 of 3  planned
+          2027-03-08 mon  laser  3 of 3  moved from 2027-01-25
+
+                 bought  used  planned  unplaced
+          laser       3     1        2         0
+
+          Recorded: the laser on 2027-01-05, in place of the one on 2027-01-04.
+
+          """,
+      }
+  })
+}
+
+test "a visit that can't be recorded is refused with the reason, and saves nothing" with scenarios {
+  with_tool(() => {
+    (attended, reason) = each(
+      ("2027-01-06=laser", "2027-01-06 is still to come"),
+      ("2026-01-05=laser", "2026-01-05 is before the package was bought, on 2027-01-04"),
+      ("2027-01-05=peel", "she has no unused peel to record"),
+      ("2027-01-05=", "must be a date, or a date and a kind"),
+      ("laser", "must be a date, or a date and a kind"),
+      ("2027-01-05", "no visit is planned on 2027-01-05. If she had one, use --attended DATE=KIND"),
+    )
+
+    _ = spacing("--today 2027-01-04")
+    before = read_file("course")
+    refused = spacing("--today 2027-01-05 --attended {attended} --missed 2027-01-04")
+    expect refused.exit_code == 2 and refused.stdout == "" and refused.stderr.contains(reason)
+    expect read_file("course") == before
+  })
+}
