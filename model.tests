@@ -376,6 +376,24 @@ pub fn World.exchangeable(self, kind: Str) -> List<Visit?> {
   sessions
 }
 
+// The world once she has had this visit, or none if it can't be recorded.
+pub fn World.after_having(self, visit: Visit) -> World? {
+  if visit.date > @today { return none }
+  var after = copy self, session: Visit? = visit
+  after.course.fixed.swap_remove(visit)
+  if not @course.planned.has(visit) {
+    if visit.date < @course.bought_on { return none }
+    if @course.used.any(used => used.date == visit.date) { return none }
+    sessions = after.exchangeable(visit.kind)
+    if sessions.is_empty() { return none }
+    session = sessions[0]
+  }
+
+  after.course.planned.retain(planned => planned != session)
+  after.course.used.push(visit)
+  after
+}
+
 // Whether a maximum gap is running from this used visit to the next one of a kind.
 pub fn World.waits_after(self, used: Visit, kind: Str) -> Bool {
   gap = @listed(used.kind, kind) else return false

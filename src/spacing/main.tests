@@ -844,3 +844,44 @@ test "a visit that can't be recorded is refused with the reason, and saves nothi
     expect read_file("course") == before
   })
 }
+
+test "any treatment that she can have had is recorded, and binds her whole plan" with scenarios {
+  set_time_limit(120s)
+  with_tool(() => {
+    var recorded = 0, replaced = 0
+    for seed in 0..600 {
+      var world = model.random_world(seed), rng = random.new(seed)
+      world.course.planned = world.random_visits(seed)
+      if seed % 3 == 0 { world.fix_some(seed, 2) }
+      world.today = Date.from_day_number(world.today.day_number() + rng.below(4))
+      world.course.missed =
+        world.course.planned.map(each => each.date).filter(day => day < world.today)
+      write_file("studio", json.encode(world.studio))
+      write_course(world.course)
+
+      had = Visit {
+        date: Date.from_day_number(world.today.day_number() + 1 - rng.below(6)),
+        kind: world.course.sessions.keys()[rng.below(3)],
+      }
+
+      run = spacing("--today {world.today} --attended {had.date}={had.kind}")
+      saved = saved_course()
+      if world.after_having(had) is some(after) and after.limits().has_a_plan {
+        expect run.stderr == ""
+        expect saved == Course { ..after.course, planned: saved.planned }
+        expect after.allows(saved.planned) and after.score(saved.planned) == after.limits().score
+
+        taken =
+          world.course.planned.filter(each => each != had and not after.course.planned.has(each))
+        expect run.stdout.count("Recorded:") == taken.size
+        expect taken.all(each => run.stdout.contains("in place of the one on {each.date}."))
+        recorded += 1
+        replaced += taken.size
+      } else {
+        expect run.exit_code == 2 and saved == world.course
+      }
+    }
+
+    expect recorded > 150 and replaced > 30
+  })
+}
