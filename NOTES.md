@@ -1,7 +1,7 @@
 # Notes
 
 ## Open questions
-- Should an exchange ever take a fixed visit? It was asked to take "her last planned" one, but rule 9 keeps a fixed visit. For now it takes the last that isn't fixed, and is refused if they all are. Releasing the visit, even in the same run, lets it go.
+- Should a treatment be recorded if a fixed visit then can't be kept? Being too close to another visit is no reason to refuse it, but rule 9 keeps the fixed visit, and rules 1 and 13 keep its gap. For now the run is refused for the fixed visit. Releasing that, even in the same run, lets it through.
 
 ## Rules that must always hold
 1. No two of my treatments are closer than the studio's minimum gap, even with other visits between them.
@@ -16,6 +16,7 @@
 10. Unless I fixed the visit, I'm never booked on a weekday when I can't come, or given a new date with less notice than I asked for.
 11. An exchange never changes how many sessions I have in all, and never takes one that I've used.
 12. I never lose a session that could simply be added to my plan, or a date that could simply be given back.
+13. Recording a visit uses exactly one of my sessions of that kind, and every planned visit then keeps its gap from it.
 
 ## Other rules
 - There's one session a day. Treatments that are given together should be sold as a kind of their own.
@@ -51,7 +52,10 @@
 - With fixed visits, a session could take another's place only if some plan with more of its kind keeps them all. If none does until a restart, I'm told of a maximum gap that's in the way, which may be one that leads up to a fixed visit.
 - An exchange trades one unused session for one of any other kind that the studio offers, which then counts as bought. It stands even if the new session doesn't fit.
 - I give up a session that has no date, or else my latest missed visit of that kind, or else my last planned one that isn't fixed. That goes by the plan that I had before this run, and a miss counts until the course is next planned.
+- An exchange never takes a fixed visit, and is refused if all my unused ones of that kind are fixed.
 - Exchanges come last in a run, so they can take a visit that it releases, and not one that it fixes. A later exchange can take the session that an earlier one gave me.
 - An exchange can't take a past visit that's neither attended nor missed, since I may have used it.
 - The day of a visit that I give up may be offered again, unless I missed it. A visit on it is then new, and needs notice.
 - If a fixed visit can't be reached without the session that I exchange, the run is refused for that visit.
+- Treatments that weren't planned are recorded in the order given, and before the run's releases. So to use a fixed visit's session, I call that visit off, or release it in an earlier run.
+- Recording a treatment settles no other visit. One of another kind that day still has to be marked as missed if the day has passed, and a missed day stays missed.

@@ -35,12 +35,16 @@ The last line prints:
 
 `--attended` and `--missed` can be repeated, and `--missed` also calls off a visit that's still to come. `--dry-run` saves nothing. Without `--today`, it's the machine's local date. After editing either file, run it again to repair the plan.
 
+`--attended 2027-01-04=laser` records a treatment that she had, even if it wasn't planned or that day is marked as missed. One that wasn't planned uses the session that an exchange would take (see below). It's refused if it's after today or before the purchase, if she already has a used visit that day, or if there's no session to take. If that session had a date, the report says:
+
+    Recorded: the laser on 2027-01-04, in place of the one on 2027-04-13.
+
 If a maximum gap holds sessions back, the report says so, and what a restart would gain if that's certain. `--restart-kind laser`, which can be repeated, lifts the maximum gaps that run from the lasers she's had. `--restart` does that for every kind. Every report names each planned wait that's past a maximum, and each pair of used visits that were too close:
 
     Past the maximum: the booster on 2027-03-29 is 42 days after the booster on 2027-02-15, where the maximum is 35.
     Warning: the laser on 2027-01-11 is 7 days after the laser on 2027-01-04, where the minimum is 21.
 
-`--fix 2027-04-28=facial` gives one of her sessions that date, whatever her weekdays and notice, and plans the rest around it. Its row says `fixed` until she attends it, misses it or releases it with `--release 2027-04-28`. Both options can be repeated. A run records attendance and misses, then restarts, then releases, then fixes, then exchanges. If a fixed visit can't be kept, the run is refused with its date and the reason. Where sessions are unplaced, the report says what her diary costs, once it's certain that no more fit as things are:
+`--fix 2027-04-28=facial` gives one of her sessions that date, whatever her weekdays and notice, and plans the rest around it. Its row says `fixed` until she attends it, misses it or releases it with `--release 2027-04-28`. Both options can be repeated. A run records attendance and misses, then treatments that weren't planned, then restarts, then releases, then fixes, then exchanges. If a fixed visit can't be kept, the run is refused with its date and the reason. Where sessions are unplaced, the report says what her diary costs, once it's certain that no more fit as things are:
 
     Coming on any weekday, without notice, would make room for 2 more sessions.
     Releasing her fixed visits would make room for 1 more session.
@@ -50,7 +54,7 @@ If a maximum gap holds sessions back, the report says so, and what a restart wou
     Exchanged: 1 laser for 1 facial.
     Exchanged: the laser on 2027-03-23 for 1 facial.
 
-It exits with 0 if every session has a date, with 1 if some don't (the plan is still saved), with 2 for wrong input, an exchange that can't be made, a fixed visit that can't be kept or a file that can't be read or saved (nothing is saved then), and with 3 if the plan couldn't be printed.
+It exits with 0 if every session has a date, with 1 if some don't (the plan is still saved), with 2 for wrong input, a visit that can't be recorded, an exchange that can't be made, a fixed visit that can't be kept or a file that can't be read or saved (nothing is saved then), and with 3 if the plan couldn't be printed.
 
 ## The files
 Both are JSON, and examples/ has one of each. Where a list has days, each is a date or a run such as `"2027-02-06..2027-02-09"`, which includes both ends.
@@ -70,7 +74,7 @@ Both are JSON, and examples/ has one of each. Where a list has days, each is a d
 | `big_day` | A protected date before which the course has to finish |
 | `weekdays` | The only ones when she can visit, such as `["tuesday", "saturday"]`. Left out, it's every day. It can't be empty |
 | `notice_days` | A new or moved visit is at least this many days after today. Left out, it's 0 |
-| `used`, `planned`, `fixed`, `missed`, `restarted_on`, `restarted_kinds` | Kept by the command. For a visit on a day that wasn't planned, move it from `planned` to `used` with its real date, and release it if it was fixed |
+| `used`, `planned`, `fixed`, `missed`, `restarted_on`, `restarted_kinds` | Kept by the command |
 
 ## The library
 Start at spacing.stet. The library reads no files and no clock. Add it to your program with `stet add DIR studio/spacing`, where DIR is this folder, and then write:
@@ -106,6 +110,8 @@ fn main() {
 A proposal has all that the report says as data, including `past_maximum`, `too_close`, `gained_by_restart`, `restart_gains_nothing`, `gained_by_any_day`, `gained_by_releasing` and its course's `fixed`. If a fixed visit can't be kept, `plan` and `repair` fail with a `refusal.Refusal`, which has that `visit` and the `obstacle`.
 
 `exchange` returns an `Exchange`, whose `given_up` is the visit, or none if the session had no date. To exchange a missed visit, call `course.miss`, then `exchange`, and then `plan` in place of `repair`.
+
+`course.record(visit, today)` records a treatment, planned or not. It returns a `Recording`, whose `in_place_of` is the other visit whose session it used, if any. `report.text` takes a list of those after the exchanges.
 
 The search places as many sessions as it can, and then moves as few as it can. A usual package takes a few milliseconds, and one that's too tight to fit takes up to a few seconds. The work is limited (`effort`), so a tight package, or one with a late fixed visit, may get fewer sessions or more moves than the best plan has. `is_best` says when that has been ruled out, and the report says when it hasn't. But at any effort, no session is left out that could be added, and no visit is moved that could go back to its old date, with every other visit staying where it is. Working out what a restart, any weekday or releasing would gain takes one more search each, with the same effort. With fixed visits, smaller searches find a first plan, the visit at fault, and the reasons for unplaced sessions. Memory grows with the sessions times the days up to the last date that's named or the end of her notice, within the package's validity.
 

@@ -57,6 +57,10 @@ pub type CourseError =
   | none_unused(Kind)
   | all_fixed(Kind)
   | too_many(Kind)
+  | before_purchase(date: Date, bought_on: Date)
+  | day_used(Date)
+  | none_to_record(Kind)
+  | only_fixed_to_record(Kind)
 
 pub CourseError is Shown {
   fn text(self) -> Text {
@@ -71,6 +75,11 @@ pub CourseError is Shown {
       :none_unused(kind) => "she has no unused {kind} to exchange"
       :all_fixed(kind) => "every unused {kind} is fixed, so release one to exchange it"
       :too_many(kind) => "one more {kind} would be too many to count"
+      :before_purchase(date, bought_on) => "{date} is before the package was bought, on {bought_on}"
+      :day_used(date) => "she already has a used visit on {date}"
+      :none_to_record(kind) => "she has no unused {kind} to record"
+      :only_fixed_to_record(kind) =>
+        "every unused {kind} is fixed, so call one off to record this one"
     }
   }
 }
@@ -150,6 +159,37 @@ pub fn Course.attend(edit self, date: Date, today: Date) fails CourseError {
   if date > today { fail :in_future(date) }
   @fixed.swap_remove(@planned[at])
   @used.push(@planned.remove(at))
+}
+
+// A treatment that she had. `in_place_of` is the other visit whose session it used, if there was
+// one.
+pub data Recording { visit: Visit, in_place_of: Visit? }
+
+// Records that she had this treatment. If it wasn't planned, it uses the session that an exchange
+// would take, so record any other attendance and misses first.
+pub fn Course.record(edit self, visit: Visit, today: Date) -> Recording fails CourseError {
+  if visit.date > today { fail :in_future(visit.date) }
+  in_place_of = if @planned.has(visit) { none } else { @visit_replaced_by(visit, today) }
+
+  if @planned.find(in_place_of else visit) is some(at) { _ = @planned.remove(at) }
+  @fixed.swap_remove(visit)
+  @used.push(visit)
+  Recording { visit, in_place_of }
+}
+
+// Returns none if this visit, which wasn't planned, can use a session that has no date.
+fn Course.visit_replaced_by(take self, visit: Visit, today: Date) -> Visit? fails CourseError {
+  if visit.date < @bought_on { fail :before_purchase(visit.date, @bought_on) }
+  if @used.any(used => used.date == visit.date) { fail :day_used(visit.date) }
+
+  @fixed.swap_remove(visit)  // If it was fixed since the last plan, a session is being kept for it.
+  @visit_to_give_up(visit.kind, today) catch e {
+    match e {
+      :none_unused(kind) => fail :none_to_record(kind)
+      :all_fixed(kind) => fail :only_fixed_to_record(kind)
+      else => fail e
+    }
+  }
 }
 
 // Records that she missed the visit on this date, or can't come to it. The visit stays in the plan

@@ -209,3 +209,27 @@ test "exchanges take the sessions that the model does, in its order, and no more
   expect course.exchange(world.studio, "a", "b", world.today) fails CourseError(_)
   expect course.used == world.course.used
 }
+
+test "a treatment doesn't use a fixed visit's session until that's called off" {
+  fixed = visit("laser", "2027-01-25")
+  had = visit("laser", "2027-01-20")
+  var course = Course { ..course_of([("laser", 1)]), planned: [fixed], fixed: Set.of([fixed]) }
+  expect course.record(had, had.date) fails :only_fixed_to_record("laser")
+
+  course.miss(fixed.date)
+  expect course.record(had, had.date).in_place_of == fixed
+}
+
+test "recording a fixed visit ends its fixing, even if it wasn't planned yet" {
+  had = visit("laser", "2027-01-20")
+  var course = Course { ..course_of([("laser", 1)]), fixed: Set.of([had]) }
+  if each(false, true) { course.planned.push(had) }
+  expect course.record(had, had.date).in_place_of is none
+  expect course == Course { ..course_of([("laser", 1)]), used: [had] }
+}
+
+test "a treatment doesn't use the session of a past visit that she may have had" {
+  had = visit("laser", "2027-01-05")
+  var course = Course { ..course_of([("laser", 1)]), planned: [visit("laser", "2027-01-04")] }
+  expect course.record(had, had.date) fails :unsettled(_)
+}

@@ -5,13 +5,13 @@ pub module
 import unicode
 import ./breaches { Breach }
 import ./calendar { weekday_of }
-import ./course { Course, Exchange, Visit, count_of }
+import ./course { Course, Exchange, Recording, Visit, count_of }
 import ./shortfall { Reason, Shortfall }
 import ./spacing { Proposal }
 
-// The exchanges are those that were made just before this proposal.
-pub fn text(proposal: Proposal, exchanges: [Exchange] = []) -> Text {
-  sections = [schedule(proposal), totals(proposal.course), notices(proposal, exchanges)]
+// The exchanges and recordings are those that were made just before this proposal.
+pub fn text(proposal: Proposal, exchanges: [Exchange] = [], recordings: [Recording] = []) -> Text {
+  sections = [schedule(proposal), totals(proposal.course), notices(proposal, exchanges, recordings)]
   sections.filter(section => not section.is_empty()).join("\n")
 }
 
@@ -56,8 +56,8 @@ fn totals(course: Course) -> Text {
   unicode.format_table(rows, [:left, :right, :right, :right, :right])
 }
 
-fn notices(proposal: Proposal, exchanges: [Exchange]) -> Text {
-  var lines = exchanges.map(exchanged)
+fn notices(proposal: Proposal, exchanges: [Exchange], recordings: [Recording]) -> Text {
+  var lines = recordings.filter_map(recorded) + exchanges.map(exchanged)
   for change in proposal.changes {
     if change is :dropped(visit) { lines.push("Dropped: the {visit.kind} on {visit.date}.") }
   }
@@ -100,6 +100,12 @@ fn notices(proposal: Proposal, exchanges: [Exchange]) -> Text {
 
   // A table of one column makes the kinds' names safe to print.
   unicode.format_table(lines.map(line => List.filled(1, line)), [])
+}
+
+fn recorded(recording: Recording) -> Text? {
+  visit = recording.visit
+  replaced = try recording.in_place_of
+  "Recorded: the {visit.kind} on {visit.date}, in place of the one on {replaced.date}."
 }
 
 fn exchanged(exchange: Exchange) -> Text {

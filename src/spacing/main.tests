@@ -885,3 +885,54 @@ test "any treatment that she can have had is recorded, and binds her whole plan"
     expect recorded > 150 and replaced > 30
   })
 }
+
+test "naming the kind of a planned visit changes nothing, whatever else is missed" with scenarios {
+  with_tool(() => {
+    _ = spacing("--today 2027-01-04" + each("", " --fix 2027-01-25=laser"))
+    today = each("2027-01-04", "2027-01-25")
+    missed = each("2027-01-04", "2027-01-25")
+    options = "--today {today} --dry-run --missed {missed} --attended 2027-01-25"
+    expect spacing("{options}=laser") == spacing(options)
+  })
+}
+
+test "a treatment is recorded after other attendance, and before restarts and exchanges"
+    with scenarios {
+  with_tool(() => {
+    write_course(course_of([("laser", 4)]))
+    _ = spacing("--today 2027-01-04")
+    expect spacing("--today 2027-01-04 --attended 2027-01-04=peel --attended 2027-01-04")
+      == refusal("she already has a used visit on 2027-01-04")
+
+    edit_course(`"trips": []`, `"trips": ["2027-01-20..2027-03-01"]`)
+    attended = "--attended 2027-01-10=laser --attended 2027-01-04"
+    run = spacing("--today 2027-01-10 --exchange laser=facial --restart-kind laser {attended}")
+    expect run.exit_code == 0 and run.stdout.ends_with("""
+
+      Recorded: the laser on 2027-01-10, in place of the one on 2027-03-08.
+      Exchanged: the laser on 2027-02-15 for 1 facial.
+      Past the maximum: the laser on 2027-03-02 is 51 days after the laser on 2027-01-10, where the maximum is 45.
+      Warning: the laser on 2027-01-10 is 6 days after the laser on 2027-01-04, where the minimum is 21.
+
+      """)
+  })
+}
+
+test "a treatment that's too close to a fixed visit needs that one released" with scenarios {
+  with_tool(() => {
+    _ = spacing("--today 2027-01-04 --fix 2027-01-25=laser")
+    before = read_file("course")
+    late = "--today 2027-01-05 --attended 2027-01-05=laser --missed 2027-01-04"
+    expect spacing(late).stderr
+      .contains("the laser fixed on 2027-01-25 can't be kept: it's too close")
+    expect read_file("course") == before
+    expect spacing("{late} --release 2027-01-25").exit_code == 0
+  })
+}
+
+test "two desks that record the same treatment act as if they took turns" with scenarios {
+  with_tool(() => {
+    record = "studio course --today 2027-01-05 --attended 2027-01-05=laser"
+    check_concurrent(record, record)
+  })
+}
