@@ -122,6 +122,8 @@ The proofs are about calls that return. They don't show that the search never st
 - In every plan that's returned, the sessions used, planned and unplaced add up to the number bought, for each kind. That the search doesn't plan too many is one of the checks below.
 - Planning changes nothing in a course but its planned visits. A repair also adds the days that it's given to the missed ones, and forgets none that was missed earlier. It ends the fixings on those days, and no others.
 - Attending moves the visit on that date from planned to used, and leaves every other visit as it was.
+- Recording a treatment adds just that visit to the used ones. It uses its own session if it was planned, or else one of its kind that's chosen as for an exchange, and changes no other visit. It ends its own fixing and no other. One that's refused changes nothing.
+- A planned treatment is recorded unless it's after today. Any other is refused if it's after today or before the purchase, if she has a used visit that day, or if she has none of that kind unused. Otherwise it's recorded, unless perhaps a visit of that kind is fixed, more of it are used or planned than were bought, or a past visit is neither attended nor missed. The planning that follows is a separate step, which may be refused.
 - Attending, missing or releasing a fixed visit ends that fixing, and none on another day. Fixing a visit ends none, and fixing it again changes nothing. A release is refused just when no visit is fixed on that date.
 - A restart lifts the maximum gaps after all the visits that she's had, and after none that's planned. No restart brings back a gap that was lifted after a used visit.
 - A restart of one kind does the same for her visits of that kind, and changes nothing for another kind's. It's refused just when her package doesn't list the kind.
@@ -133,7 +135,7 @@ The proofs are about calls that return. They don't show that the search never st
   - more of the old kind are used or planned than were bought;
   - a past visit is neither attended nor missed;
   - she already has 2^56 of the new kind.
-- In one run of the command, attendance never comes after a restart or an exchange. A miss never comes after a release, a fix or an exchange. A release never comes after a fix or an exchange. The rest of the order is only tested.
+- In one run of the command, attendance in either form never comes after a restart or an exchange. A miss never comes after a release, a fix or an exchange. A release never comes after a fix or an exchange. The rest of the order is only tested.
 - A proposal's `past_maximum` has just the planned waits that are longer than a maximum gap, and its `too_close` just the pairs of used visits that are closer than their minimum, with the true days and limits. Their order, and how many times each is listed, are only tested.
 - Planning a course with no fixed visits is refused just when:
   - her package or a gap names a kind that the studio doesn't offer, or a gap is given twice;

@@ -168,6 +168,55 @@ pub data Recording { visit: Visit, in_place_of: Visit? }
 // Records that she had this treatment. If it wasn't planned, it uses the session that an exchange
 // would take, so record any other attendance and misses first.
 pub fn Course.record(edit self, visit: Visit, today: Date) -> Recording fails CourseError {
+  spec was_planned = (old @planned).has(visit)
+  spec dated = count_of(old @used, visit.kind) + count_of(old @planned, visit.kind)
+
+  claim if fails { identical(self, old self) }
+  claim identical(self, Course { ..old self, used: @used, planned: @planned, fixed: @fixed })
+  claim if succeeds { result.visit == visit and @used == old @used + [visit] }
+
+  // It uses its own session if it was planned, or else the one that an exchange would take. The
+  // other visits stay.
+  claim if succeeds {
+    if result.in_place_of is some(replaced) {
+      not was_planned
+        and dated == @bought(visit.kind)
+        and is_first_to_go(old self, visit.kind, replaced)
+        and any at, other in old @planned {
+          other == replaced and @planned == (old @planned).without(at)
+        }
+    } else if was_planned {
+      any at, other in old @planned { other == visit and @planned == (old @planned).without(at) }
+    } else {
+      dated < @bought(visit.kind) and @planned == old @planned
+    }
+  }
+
+  // It never costs her another visit that's fixed, or a past one that she may have had.
+  claim if succeeds {
+    every other: Visit {
+      @fixed.has(other) == ((old @fixed).has(other) and other != visit)
+    }
+  }
+
+  claim every other in old @planned {
+    if @fixed.has(other) or (other.date < today and not @missed.has(other.date)) {
+      other == visit or @planned.has(other)
+    }
+  }
+
+  // Neither a gap nor the calendar stops it. One that's allowed is only refused for a fault in her
+  // records, or a fixed visit of that kind.
+  spec is_allowed = (old @bought_on) <= visit.date <= today
+    and (old @used).all(used => used.date != visit.date)
+    and count_of(old @used, visit.kind) < (old self).bought(visit.kind)
+  claim if was_planned { succeeds == (visit.date <= today) } else { fails or is_allowed }
+  claim if is_allowed
+      and is_covered(old self, visit.kind)
+      and is_settled(old @planned, @missed, today) {
+    succeeds or any other in @fixed { other.kind == visit.kind }
+  }
+
   if visit.date > today { fail :in_future(visit.date) }
   in_place_of = if @planned.has(visit) { none } else { @visit_replaced_by(visit, today) }
 
@@ -178,12 +227,14 @@ pub fn Course.record(edit self, visit: Visit, today: Date) -> Recording fails Co
 }
 
 // Returns none if this visit, which wasn't planned, can use a session that has no date.
-fn Course.visit_replaced_by(take self, visit: Visit, today: Date) -> Visit? fails CourseError {
+fn Course.visit_replaced_by(self, visit: Visit, today: Date) -> Visit? fails CourseError {
   if visit.date < @bought_on { fail :before_purchase(visit.date, @bought_on) }
   if @used.any(used => used.date == visit.date) { fail :day_used(visit.date) }
 
-  @fixed.swap_remove(visit)  // If it was fixed since the last plan, a session is being kept for it.
-  @visit_to_give_up(visit.kind, today) catch e {
+  // If it was fixed since the last plan, it may have the session that's being kept for it.
+  var course = copy self
+  course.fixed.swap_remove(visit)
+  course.visit_to_give_up(visit.kind, today) catch e {
     match e {
       :none_unused(kind) => fail :none_to_record(kind)
       :all_fixed(kind) => fail :only_fixed_to_record(kind)
