@@ -936,3 +936,24 @@ test "two desks that record the same treatment act as if they took turns" with s
     check_concurrent(record, record)
   })
 }
+
+test "a big day that isn't after the purchase is refused, and her visits stay" with scenarios {
+  with_tool(() => {
+    expect plan_the_bride().size == 14
+    big_day = each("2026-05-01", "2027-01-04")
+    edit_course("2027-05-01", big_day)
+    before = read_file("course")
+    expect spacing("--today 2027-01-04")
+      == refusal("the big day, {big_day}, has to be after the day of purchase, 2027-01-04")
+    expect read_file("course") == before
+  })
+}
+
+test "a big day just after the purchase is accepted, even once it has passed" with scenarios {
+  with_tool(() => {
+    write_course(Course { ..course_of([("facial", 1)]), big_day: date("2027-01-05") })
+    expect spacing("--today 2027-01-06").exit_code == 1
+    expect spacing("--today 2027-01-04").exit_code == 0
+    expect saved_course().planned == [visit("facial", "2027-01-04")]
+  })
+}
