@@ -33,7 +33,7 @@ The last line prints:
     booster       3     0        3         0
     facial        5     0        5         0
 
-`--attended` and `--missed` can be repeated, and `--missed` also calls off a visit that's still to come. `--dry-run` saves nothing. Without `--today`, it's the machine's local date. After editing either file, run it again to repair the plan.
+`--attended` and `--missed` can be repeated, and `--missed` also calls off a visit that's still to come. `--dry-run` saves nothing. Without `--today`, it's the machine's local date. After editing either file, run it again to repair the plan. A big day on or before the day of purchase is refused. Other slips, such as a wrong but possible date, can't be detected, and may move or drop her visits. So run with `--dry-run` first, which shows what an edit would do.
 
 `--attended 2027-01-04=laser` records a treatment that she had, even if it wasn't planned or that day is marked as missed. One that wasn't planned uses the session that an exchange would take (see below). It's refused if it's after today or before the purchase, if she already has a used visit that day, or if there's no session to take. If that session had a date, the report says:
 
@@ -71,7 +71,7 @@ Both are JSON, and examples/ has one of each. Where a list has days, each is a d
 | `bought_on`, `sessions` | The date, and how many of each kind. An exchange changes the numbers |
 | `trips` | Days when she can't visit |
 | `protected` | Days when she mustn't be treated or recovering |
-| `big_day` | A protected date before which the course has to finish |
+| `big_day` | A protected date before which the course has to finish. It has to be after `bought_on` |
 | `weekdays` | The only ones when she can visit, such as `["tuesday", "saturday"]`. Left out, it's every day. It can't be empty |
 | `notice_days` | A new or moved visit is at least this many days after today. Left out, it's 0 |
 | `used`, `planned`, `fixed`, `missed`, `restarted_on`, `restarted_kinds` | Kept by the command |
@@ -139,6 +139,7 @@ The proofs are about calls that return. They don't show that the search never st
 - A proposal's `past_maximum` has just the planned waits that are longer than a maximum gap, and its `too_close` just the pairs of used visits that are closer than their minimum, with the true days and limits. Their order, and how many times each is listed, are only tested.
 - Planning a course with no fixed visits is refused just when:
   - her package or a gap names a kind that the studio doesn't offer, or a gap is given twice;
+  - her big day is on or before the day of purchase;
   - more sessions are used or planned than were bought;
   - a used visit or a restart is dated after today, though a restart may be dated tomorrow if she's had a visit today;
   - a past visit is neither attended nor missed;

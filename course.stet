@@ -61,6 +61,7 @@ pub type CourseError =
   | day_used(Date)
   | none_to_record(Kind)
   | only_fixed_to_record(Kind)
+  | early_big_day(big_day: Date, bought_on: Date)
 
 pub CourseError is Shown {
   fn text(self) -> Text {
@@ -80,6 +81,8 @@ pub CourseError is Shown {
       :none_to_record(kind) => "she has no unused {kind} to record"
       :only_fixed_to_record(kind) =>
         "every unused {kind} is fixed, so call one off to record this one"
+      :early_big_day(big_day, bought_on) =>
+        "the big day, {big_day}, has to be after the day of purchase, {bought_on}"
     }
   }
 }
@@ -459,6 +462,11 @@ fn restart_day(visits: [Visit], today: Date) -> Date {
 // isn't taken as missed: if she did have it, the next one could be booked too soon after.
 pub fn Course.validate(self, studio: Studio, today: Date) fails CourseError | StudioError {
   claim succeeds == (has_true_records(studio, self, today) and is_settled(@planned, @missed, today))
+
+  // That can only be a slip, and planning would drop all of her visits.
+  if @big_day is some(big_day) and big_day <= @bought_on {
+    fail CourseError.early_big_day(big_day, @bought_on)
+  }
 
   for kind, _ in @sessions { studio.validate_kind(kind) }
   for visit in @planned {
