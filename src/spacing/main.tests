@@ -957,3 +957,42 @@ test "a big day just after the purchase is accepted, even once it has passed" wi
     expect saved_course().planned == [visit("facial", "2027-01-04")]
   })
 }
+
+fn write_studio_without(take studio: Studio, kind: Str) {
+  studio.recovery_days.retain((offered, _) => offered != kind)
+  studio.gaps.retain(gap => gap.from != kind and gap.to != kind)
+  write_file("studio", json.encode(studio))
+}
+
+test "she can exchange all of a kind that the studio has withdrawn" with scenarios {
+  with_tool(() => {
+    write_course(course_of([("laser", 2)]))
+    if each(false, true) { _ = spacing("--today 2027-01-04") }
+    write_studio_without(samples.seoul_studio(), "laser")
+    run = spacing("--today 2027-01-04 --exchange laser=facial --exchange laser=facial")
+    expect run.stderr == "" and run.exit_code == 0
+    expect spacing("--today 2027-01-04") == CommandResult {
+      stdout: """
+        2027-01-04 mon  facial  1 of 2  planned
+        2027-01-18 mon  facial  2 of 2  planned
+
+                bought  used  planned  unplaced
+        laser        0     0        0         0
+        facial       2     0        2         0
+
+        """,
+    }
+  })
+}
+
+test "a withdrawn kind is refused while she has any of it, used or not" with scenarios {
+  with_tool(() => {
+    var course = course_of([("laser", 2)])
+    if each(false, true) { course.used.push(visit("laser", "2027-01-04")) }
+    write_course(course)
+    write_studio_without(samples.seoul_studio(), "laser")
+    expect spacing("--today 2027-01-05 --exchange laser=facial")
+      == refusal("the studio has no treatment called laser")
+    expect saved_course() == course
+  })
+}
