@@ -225,7 +225,7 @@ pub spec fn has_clear_gaps(studio: Studio) -> Bool {
 // The course has only sessions that are offered and were bought, and records nothing after today.
 // Any big day is after the purchase.
 pub spec fn has_true_records(studio: Studio, course: Course, today: Date) -> Bool {
-  (every kind, _ in course.sessions { studio.recovery_days.has(kind) })
+  (every kind, bought in course.sessions { bought == 0 or studio.recovery_days.has(kind) })
     and (every visit in course.planned { is_covered(course, visit.kind) })
     and (every visit in course.used { is_covered(course, visit.kind) and visit.date <= today })
     and are_restarts_made(course, today)

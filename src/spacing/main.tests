@@ -996,3 +996,33 @@ test "a withdrawn kind is refused while she has any of it, used or not" with sce
     expect saved_course() == course
   })
 }
+
+test "withdrawing a kind that she has none of changes no plan and no exit code" with scenarios {
+  set_time_limit(120s)
+  with_tool(() => {
+    for seed in 0..100 {
+      var world = model.random_world(seed)
+      kind = world.course.sessions.keys()[seed % 3]
+      world.course.sessions[kind] = 0
+      world.course.used.retain(used => used.kind != kind)
+      world.course.planned = world.random_visits(seed)
+      if seed % 2 == 0 { world.limit_her_days(seed) }
+      if seed % 4 < 2 { world.fix_some(seed, 2) }
+
+      today = world.today
+      for option in [
+        "",
+        " --restart-kind {kind}",
+        " --fix {today}={kind}",
+        " --attended {today}={kind}",
+      ] {
+        write_course(world.course)
+        write_file("studio", json.encode(world.studio))
+        offered = spacing("--today {today} --dry-run{option}")
+        write_studio_without(world.studio, kind)
+        withdrawn = spacing("--today {today}{option}")
+        expect withdrawn.exit_code == offered.exit_code and withdrawn.stdout == offered.stdout
+      }
+    }
+  })
+}
