@@ -54,6 +54,8 @@ If a maximum gap holds sessions back, the report says so, and what a restart wou
     Exchanged: 1 laser for 1 facial.
     Exchanged: the laser on 2027-03-23 for 1 facial.
 
+If the studio withdraws a kind, a run goes through once all of her sessions of that kind are exchanged, and its row of 0 stays in the totals. While she has any, used or not, it's refused, since their gaps are unknown.
+
 It exits with 0 if every session has a date, with 1 if some don't (the plan is still saved), with 2 for wrong input, a visit that can't be recorded, an exchange that can't be made, a fixed visit that can't be kept or a file that can't be read or saved (nothing is saved then), and with 3 if the plan couldn't be printed.
 
 ## The files
@@ -138,7 +140,8 @@ The proofs are about calls that return. They don't show that the search never st
 - In one run of the command, attendance in either form never comes after a restart or an exchange. A miss never comes after a release, a fix or an exchange. A release never comes after a fix or an exchange. The rest of the order is only tested.
 - A proposal's `past_maximum` has just the planned waits that are longer than a maximum gap, and its `too_close` just the pairs of used visits that are closer than their minimum, with the true days and limits. Their order, and how many times each is listed, are only tested.
 - Planning a course with no fixed visits is refused just when:
-  - her package or a gap names a kind that the studio doesn't offer, or a gap is given twice;
+  - she has a session, used or not, of a kind that the studio doesn't offer;
+  - a gap names such a kind, or is given twice;
   - her big day is on or before the day of purchase;
   - more sessions are used or planned than were bought;
   - a used visit or a restart is dated after today, though a restart may be dated tomorrow if she's had a visit today;

@@ -49,8 +49,8 @@ pub data Board {
 // The course and its fixed visits have to be valid for this studio and this day.
 pub fn Board.new(studio: Studio, course: Course, today: Date) -> Board {
   start = max(today, course.bought_on)
-  days = days_worth_trying(studio, course, start, today)
-  kinds = course.sessions.keys()
+  kinds = course.sessions.keys().filter(kind => course.bought(kind) > 0)
+  days = days_worth_trying(studio, course, kinds, start, today)
   fixed = course.fixed.map(visit => Slot {
     day: days_between(start, visit.date),
     series: kinds.find(visit.kind) else panic("it was bought"),
@@ -133,7 +133,13 @@ pub fn Series.free_from(self, day: Int) -> Int? {
 // A package may be valid for centuries. But once her notice and the dates that anyone named are
 // past, every week is alike, so a plan gains nothing by waiting a week more than the longest
 // minimum gap.
-fn days_worth_trying(studio: Studio, course: Course, start: Date, today: Date) -> Size {
+fn days_worth_trying(
+  studio: Studio,
+  course: Course,
+  kinds: [Kind],
+  start: Date,
+  today: Date,
+) -> Size {
   last_date = Date { year: 9999, month: 12, day: 31 }
   valid_days = studio.validity_days - days_between(course.bought_on, start)
   days_to_end = if course.big_day is some(big_day) {
@@ -150,9 +156,9 @@ fn days_worth_trying(studio: Studio, course: Course, start: Date, today: Date) -
   irregular_days = max(max(days_between(start, named.max() else start), notice_left), 0)
 
   var longest_gap = 0, sessions = 0
-  for from, bought in course.sessions {
-    sessions += min(bought, days)
-    for to, _ in course.sessions { longest_gap = max(longest_gap, studio.min_gap(from, to)) }
+  for from in kinds {
+    sessions += min(course.bought(from), days)
+    for to in kinds { longest_gap = max(longest_gap, studio.min_gap(from, to)) }
   }
 
   min(days, irregular_days + (sessions + 1) * (longest_gap + 7))

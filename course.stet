@@ -20,7 +20,8 @@ pub type Notice = Int where it >= 0
 
 pub data Course {
   bought_on: Date,
-  // How many sessions of each kind she bought, after any exchanges.
+  // How many sessions of each kind she bought, after any exchanges. A kind with none may be one
+  // that the studio no longer offers.
   sessions: Map<Kind, Size>,
   // She can't visit during a trip, but she may still be recovering.
   trips: List<Span> = [],
@@ -468,7 +469,10 @@ pub fn Course.validate(self, studio: Studio, today: Date) fails CourseError | St
     fail CourseError.early_big_day(big_day, @bought_on)
   }
 
-  for kind, _ in @sessions { studio.validate_kind(kind) }
+  for kind, bought in @sessions {
+    if bought > 0 { studio.validate_kind(kind) }
+  }
+
   for visit in @planned {
     _ = @tally(visit.kind)
     if visit.date < today and not @missed.has(visit.date) { fail CourseError.unsettled(visit) }

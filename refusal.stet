@@ -61,6 +61,9 @@ internal fn validate(studio: Studio, course: Course, today: Date) fails Refusal 
   fixed = course.fixed.keys()
   for at, visit in fixed {
     if not course.sessions.has(visit.kind) { fail Refusal { visit, obstacle: :not_in_package } }
+
+    // A valid course has no sessions of a kind that's withdrawn, and its recovery is unknown.
+    if not studio.recovery_days.has(visit.kind) { fail Refusal { visit, obstacle: :none_left } }
     if in_the_calendar(studio, course, visit, today) is some(obstacle) {
       fail Refusal { visit, obstacle }
     }
