@@ -168,4 +168,5 @@ Used visits that were too close don't fail that check, and the wait after the la
   - plans and repairs of two to four kinds with three to eight sessions left of each, and gaps of days in place of weeks. Sixty set packages have to get the best plan and repair, and forty more the best plan around fixed visits, or a true refusal. Random ones, with the search cut short, have to say nothing false;
   - repairs of two kinds at a time, with the sample studio's own gaps.
 - That no session could simply be added, and no old date given back. The model tries every such change to small and long plans whose search was cut short.
-- The list of changes, the report and the rest of the command: what it reads and saves, two runs at once and a crash during a save. test/busy_year.py runs the built program through 60 sessions and 8 missed visits, test/her_diary.py through a year of fixing visits, test/many_exchanges.py through some 5,000 exchanges in one run, and test/as_a_library.sh runs the example above in a new program.
+- That withdrawing a kind that she has none of changes no plan.
+- The list of changes, the report and the rest of the command: what it reads and saves, two runs at once and a crash during a save. test/busy_year.py runs the built program through 60 sessions and 8 missed visits, test/her_diary.py through a year of fixing visits, test/many_exchanges.py through some 5,000 exchanges in one run, test/tight_packages.py through packages of 14 kinds that don't fit, and test/as_a_library.sh runs the example above in a new program.

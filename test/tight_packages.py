@@ -1,0 +1,70 @@
+#!/usr/bin/env python3
+# Has the built program plan packages of far more kinds than will fit, and then record a treatment
+# that wasn't planned. It checks, without any of the program's code, that every saved plan keeps its
+# gaps, and that no session could simply be added and no old date given back.
+import json
+import os
+import random
+import subprocess
+import tempfile
+from datetime import date, timedelta
+
+kinds = [f"kind{number}" for number in range(14)]
+days = [date(2027, 1, 4) + timedelta(number) for number in range(180)]
+
+scratch = tempfile.TemporaryDirectory()
+os.chdir(scratch.name)
+
+
+def saved(field):
+    with open("course.json") as file:
+        return [(date.fromisoformat(visit["date"]), visit["kind"]) for visit in json.load(file).get(field, [])]
+
+
+def keeps_gaps(gaps, visits):
+    latest = {}
+    for day, kind in sorted(visits):
+        for other, last in latest.items():
+            low, high = gaps[other, kind]
+            is_waiting = high is not None and last >= latest.get(kind, last)
+            if (day - last).days < low or (is_waiting and (day - last).days > high):
+                return False
+        latest[kind] = day
+    return True
+
+
+def run_and_check(gaps, bought, *options):
+    before = saved("planned")
+    result = subprocess.run(
+        [os.environ["PROGRAM"], "studio.json", "course.json", "--today", str(days[0]), *options],
+        capture_output=True, text=True, timeout=120)
+    assert result.returncode == 1 and "not every order" in result.stdout, result
+
+    planned = saved("planned")
+    visits = saved("used") + planned
+    assert keeps_gaps(gaps, visits)
+    for kind in kinds:
+        if sum(other == kind for _, other in visits) < bought[kind]:
+            assert not any(keeps_gaps(gaps, visits + [(day, kind)]) for day in days), kind
+    for lost in set(before) - set(planned):
+        for moved in set(planned) - set(before):
+            if moved[1] == lost[1]:
+                assert not keeps_gaps(gaps, [lost if visit == moved else visit for visit in visits]), lost
+
+
+# With each of these, the search's own passes leave out a session that has a free day.
+for seed in [84, 179, 195, 230, 487]:
+    rng = random.Random(seed)
+    gaps = {(a, b): (rng.randint(1, 14), rng.choice([None] * 9 + [21])) for a in kinds for b in kinds}
+    gaps.update({(kind, kind): (rng.randint(14, 28), rng.choice([None, 35])) for kind in kinds})
+    bought = {kind: rng.randint(2, 8) for kind in kinds}
+    with open("studio.json", "w") as file:
+        listed = [{"from": a, "to": b, "min_days": low, "max_days": high} for (a, b), (low, high) in gaps.items()]
+        json.dump({"recovery_days": dict.fromkeys(kinds, 0), "gaps": listed, "validity_days": len(days)}, file)
+    with open("course.json", "w") as file:
+        json.dump({"bought_on": str(days[0]), "sessions": bought}, file)
+
+    run_and_check(gaps, bought)
+    had = next(kind for kind in kinds if (days[0], kind) not in saved("planned"))
+    run_and_check(gaps, bought, "--attended", f"{days[0]}={had}")
+    assert saved("used") == [(days[0], had)]
