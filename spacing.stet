@@ -125,6 +125,16 @@ pub fn plan(
     panic("the search proposed a plan that breaks a rule")
   }
 
+  // A restart is dated today at the latest, or the day after a used visit.
+  prove every visit in planned {
+    visit.date >= today and every used in course.used { used.date < visit.date }
+  }
+
+  // Every minimum gap is at least a day, so no other visit shares a fixed one's date.
+  prove every at, later in planned {
+    every other in 0..at { planned[other].date < later.date }
+  }
+
   is_fullest = planned.size == found.most_sessions(board)
   unplaced = shortfall.find_all(board, proposed, is_fullest, effort)
   may_gain = is_fullest and not unplaced.is_empty()
