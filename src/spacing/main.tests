@@ -1026,3 +1026,95 @@ test "withdrawing a kind that she has none of changes no plan and no exit code" 
     }
   })
 }
+
+test "a treatment on a closing day is recorded, and uses a session with no date" with scenarios {
+  with_tool(() => {
+    run = spacing("--today 2027-01-10 --attended 2027-01-10=laser")
+    expect run.exit_code == 0 and not run.stdout.contains("Recorded:")
+    expect saved_course().used == [visit("laser", "2027-01-10")]
+    expect saved_course().planned == [visit("laser", "2027-02-01"), visit("laser", "2027-02-22")]
+  })
+}
+
+test "treatments are recorded in the order given, and listed by date" with scenarios {
+  with_tool(() => {
+    days = ["2027-01-04", "2027-01-25", "2027-02-15", "2027-03-08"]
+    write_course(Course {
+      ..course_of([("laser", 4)]),
+      planned: days.map(day => visit("laser", day)),
+    })
+
+    missed = "--missed 2027-01-04 --missed 2027-01-25"
+    attended = "--attended 2027-01-26=laser --attended 2027-01-05=laser"
+    expect spacing("--today 2027-01-26 {missed} {attended}") == CommandResult {
+      stdout: """
+        2027-01-05 tue  laser  1 of 4  used
+        2027-01-26 tue  laser  2 of 4  used
+        2027-03-08 mon  laser  3 of 4  planned
+        2027-03-29 mon  laser  4 of 4  moved from 2027-02-15
+
+               bought  used  planned  unplaced
+        laser       4     2        2         0
+
+        Recorded: the laser on 2027-01-26, in place of the one on 2027-01-25.
+        Recorded: the laser on 2027-01-05, in place of the one on 2027-01-04.
+
+        """,
+    }
+  })
+}
+
+test "a treatment doesn't settle the visit of another kind that day" with scenarios {
+  with_tool(() => {
+    _ = plan_the_bride()
+    before = read_file("course")
+    expect spacing("--today 2027-01-05 --attended 2027-01-04=facial")
+      == refusal("say whether the laser on 2027-01-04 was attended or missed")
+    expect read_file("course") == before
+  })
+}
+
+test "a treatment can use a fixed visit that its run calls off, and not one that it releases"
+    with scenarios {
+  with_tool(() => {
+    fixed = visit("laser", "2027-01-25")
+    write_course(Course { ..course_of([("laser", 1)]), planned: [fixed], fixed: Set.of([fixed]) })
+    record = "--today 2027-01-20 --attended 2027-01-20=laser"
+    before = read_file("course")
+    expect spacing("{record} --release 2027-01-25")
+      == refusal("every unused laser is fixed, so call one off to record this one")
+    expect read_file("course") == before
+
+    run = spacing("{record} --missed 2027-01-25")
+    expect run.exit_code == 0
+    expect run.stdout.ends_with(
+      "Recorded: the laser on 2027-01-20, in place of the one on 2027-01-25.\n"
+    )
+    expect saved_course().planned.is_empty() and saved_course().fixed.is_empty()
+  })
+}
+
+test "a fixed visit of a withdrawn kind has no session left, whatever its day" with scenarios {
+  with_tool(() => {
+    write_course(course_of([("laser", 0), ("facial", 1)]))
+    fix = "--today 2027-01-04 --fix 2027-01-10=laser"
+    not_kept = "the laser fixed on 2027-01-10 can't be kept"
+    before = read_file("course")
+    expect spacing(fix) == refusal("{not_kept}: the studio is closed that day")
+
+    write_studio_without(samples.seoul_studio(), "laser")
+    expect spacing(fix) == refusal("{not_kept}: no session of that kind is left for it")
+    expect read_file("course") == before
+  })
+}
+
+test "a plan that can't be printed gives exit code 3, and is still saved" with scenarios {
+  with_tool(() => {
+    write_file("course", samples.bride_json)
+    run = scenarios.start_command("studio course --today 2027-01-04")
+    run.close_output()
+    expect run.wait_for_exit(1m) == 3
+    expect run.stderr().starts_with("spacing: output was lost:")
+    expect saved_course().planned.size == 14
+  })
+}
