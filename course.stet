@@ -159,18 +159,17 @@ pub fn Course.attend(edit self, date: Date, today: Date) fails CourseError {
     }
   }
 
-  at = @planned.find_where(visit => visit.date == date) else fail :no_visit(date)
-  if date > today { fail :in_future(date) }
-  @fixed.swap_remove(@planned[at])
-  @used.push(@planned.remove(at))
+  visit = @planned.first_where(planned => planned.date == date) else fail :no_visit(date)
+  _ = @record(visit, today)
 }
 
 // A treatment that she had. `in_place_of` is the other visit whose session it used, if there was
 // one.
 pub data Recording { visit: Visit, in_place_of: Visit? }
 
-// Records that she had this treatment. If it wasn't planned, it uses the session that an exchange
-// would take, so record any other attendance and misses first.
+// Records that she had this treatment. If it wasn't planned, it uses a session with no date, or
+// else her latest missed visit of that kind, or else her last one that isn't fixed. So record any
+// other attendance and misses first.
 pub fn Course.record(edit self, visit: Visit, today: Date) -> Recording fails CourseError {
   spec was_planned = (old @planned).has(visit)
   spec dated = count_of(old @used, visit.kind) + count_of(old @planned, visit.kind)
@@ -179,8 +178,7 @@ pub fn Course.record(edit self, visit: Visit, today: Date) -> Recording fails Co
   claim identical(self, Course { ..old self, used: @used, planned: @planned, fixed: @fixed })
   claim if succeeds { result.visit == visit and @used == old @used + [visit] }
 
-  // It uses its own session if it was planned, or else the one that an exchange would take. The
-  // other visits stay.
+  // It uses its own session if it was planned, or else the first to go. The other visits stay.
   claim if succeeds {
     if result.in_place_of is some(replaced) {
       not was_planned
@@ -222,29 +220,17 @@ pub fn Course.record(edit self, visit: Visit, today: Date) -> Recording fails Co
   }
 
   if visit.date > today { fail :in_future(visit.date) }
-  in_place_of = if @planned.has(visit) { none } else { @visit_replaced_by(visit, today) }
+  var in_place_of: Visit? = none
+  if not @planned.has(visit) {
+    if visit.date < @bought_on { fail :before_purchase(visit.date, @bought_on) }
+    if @used.any(used => used.date == visit.date) { fail :day_used(visit.date) }
+    in_place_of = @first_to_go(visit.kind, :recording(visit), today)
+  }
 
   if @planned.find(in_place_of else visit) is some(at) { _ = @planned.remove(at) }
   @fixed.swap_remove(visit)
   @used.push(visit)
   Recording { visit, in_place_of }
-}
-
-// Returns none if this visit, which wasn't planned, can use a session that has no date.
-fn Course.visit_replaced_by(self, visit: Visit, today: Date) -> Visit? fails CourseError {
-  if visit.date < @bought_on { fail :before_purchase(visit.date, @bought_on) }
-  if @used.any(used => used.date == visit.date) { fail :day_used(visit.date) }
-
-  // If it was fixed since the last plan, it may have the session that's being kept for it.
-  var course = copy self
-  course.fixed.swap_remove(visit)
-  course.visit_to_give_up(visit.kind, today) catch e {
-    match e {
-      :none_unused(kind) => fail :none_to_record(kind)
-      :all_fixed(kind) => fail :only_fixed_to_record(kind)
-      else => fail e
-    }
-  }
 }
 
 // Records that she missed the visit on this date, or can't come to it. The visit stays in the plan
@@ -353,7 +339,7 @@ pub fn Course.exchange(edit self, studio: Studio, from: Str, to: Str, today: Dat
   if from == to { fail CourseError.same_kind(from) }
   studio.validate_kind(to)
   one_more = Size.of(@bought(to) + 1) else fail CourseError.too_many(to)
-  given_up = @visit_to_give_up(from, today)
+  given_up = @first_to_go(from, :exchange, today)
 
   @sessions[from] = @bought(from) - 1
   @sessions[to] = one_more
@@ -364,16 +350,35 @@ pub fn Course.exchange(edit self, studio: Studio, from: Str, to: Str, today: Dat
   Exchange { from, to, given_up }
 }
 
-// Returns none if she can give up a session that has no date.
-fn Course.visit_to_give_up(self, kind: Str, today: Date) -> Visit? fails CourseError {
+// What one of her unused sessions is wanted for. Both choose it alike, but each is refused in its
+// own words.
+type Purpose = exchange | recording(Visit)
+
+table none_unused_for(purpose: Purpose, kind: Str) -> CourseError {
+  :exchange     | _ => :none_unused(kind)
+  :recording(_) | _ => :none_to_record(kind)
+}
+
+table all_fixed_for(purpose: Purpose, kind: Str) -> CourseError {
+  :exchange     | _ => :all_fixed(kind)
+  :recording(_) | _ => :only_fixed_to_record(kind)
+}
+
+// Chooses the session that goes to an exchange, or to a treatment that wasn't planned. Returns its
+// visit, or none if it has no date.
+fn Course.first_to_go(self, kind: Str, purpose: Purpose, today: Date) -> Visit? fails CourseError {
   tally = @tally(kind)
   unused = tally.bought - tally.used
-  if unused == 0 { fail :none_unused(kind) }
-  if unused <= @fixed.count(visit => visit.kind == kind) { fail :all_fixed(kind) }
+  if unused == 0 { fail none_unused_for(purpose, kind) }
+
+  // A session is kept for each fixed visit, even before it's planned. Only that visit may use it.
+  var reserved = @fixed.count(visit => visit.kind == kind)
+  if purpose is :recording(had) and @fixed.has(had) { reserved -= 1 }
+  if unused <= reserved { fail all_fixed_for(purpose, kind) }
   if tally.unplaced > 0 { return none }
 
   movable = @planned.filter(visit => visit.kind == kind and not @fixed.has(visit))
-  last = movable.max_by(visit => visit.date) else fail :all_fixed(kind)
+  last = movable.max_by(visit => visit.date) else fail all_fixed_for(purpose, kind)
   if movable.filter(visit => @missed.has(visit.date)).max_by(visit => visit.date) is some(missed) {
     return missed
   }

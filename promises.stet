@@ -202,8 +202,8 @@ spec fn is_her_weekday(course: Course, date: Date) -> Bool {
   any weekday in weekdays { Int(weekday) + 1 == date.weekday() }
 }
 
-// The visit that an exchange takes. Of those that aren't fixed, a missed one goes before any other,
-// and then a later one before an earlier.
+// The visit whose session goes to an exchange, or to a treatment that wasn't planned. Of those that
+// aren't fixed, a missed one goes before any other, and then a later one before an earlier.
 pub spec fn is_first_to_go(course: Course, kind: Str, visit: Visit) -> Bool {
   is_missed = course.missed.has(visit.date)
   visit.kind == kind and not course.fixed.has(visit) and every other in course.planned {
