@@ -4,7 +4,7 @@
 // Records what has happened, plans the rest of the course, saves it and prints it.
 import cli
 import io
-import json
+import json { Json }
 import spacing { Proposal }
 import system
 import time { Date }
@@ -22,7 +22,7 @@ data Options {
   restart: Bool,               // stop counting maximum gaps from the visits that she's had
   restart_kind: List<Text>,    // the same, for just her visits of this kind
   release: List<Date>,         // let the visit that's fixed on this date be moved again
-  fix: List<Fixing>,           // give a session of this kind this date, and plan the rest around it
+  fix: List<NamedVisit>,       // give a session of this kind this date, and plan the rest around it
   exchange: List<Trade>,       // trade one unused session for one of another kind
   today: Date?,                // plan from this date, in place of the clock's
   dry_run: Bool,               // print the plan without saving it
@@ -40,31 +40,37 @@ Options is cli.Cli {
   today as "--today DATE"
 }
 
-data Attendance { date: Date, kind: Text? }
+// A visit as an option names it, by DATE=KIND.
+data NamedVisit { visit: Visit }
+
+NamedVisit is Shown, FromText {
+  misfit = "must be a date and a kind, as in 2027-04-28=facial"
+
+  fn text(self) -> Text { "{@visit.date}={@visit.kind}" }
+
+  fn read(text: Str) -> NamedVisit? {
+    (date, kind) = text.cut('=')
+    NamedVisit { visit: Visit { date: try Date.read(date), kind: try kind } }
+  }
+}
+
+// She came to whatever was planned on a date, or had a treatment that may not have been planned.
+type Attendance = came_on(Date) | had(NamedVisit)
 
 Attendance is Shown, FromText {
   misfit = "must be a date, or a date and a kind, as in 2027-01-04=laser"
 
   fn text(self) -> Text {
-    if @kind is some(kind) { "{@date}={kind}" } else { "{@date}" }
+    match self {
+      :came_on(date) => "{date}"
+      :had(named) => "{named}"
+    }
   }
 
   fn read(text: Str) -> Attendance? {
-    (date, kind) = text.cut('=')
-    if kind == "" { none } else { Attendance { date: try Date.read(date), kind } }
-  }
-}
-
-data Fixing { visit: Visit }
-
-Fixing is Shown, FromText {
-  misfit = "must be a date and a kind, as in 2027-04-28=facial"
-
-  fn text(self) -> Text { "{@visit.date}={@visit.kind}" }
-
-  fn read(text: Str) -> Fixing? {
-    (date, kind) = text.cut('=')
-    Fixing { visit: Visit { date: try Date.read(date), kind: try kind } }
+    if Date.read(text) is some(date) { return :came_on(date) }
+    named = try NamedVisit.read(text)
+    if named.visit.kind.is_empty() { none } else { :had(named) }
   }
 }
 
@@ -103,16 +109,16 @@ fn run(options: Options) -> Outcome {
   claim never uses files except [files.read, io.update]  // So a dry run has no other way to save.
 
   today = options.today else zone.local(system.time_zone()).to_local(Clock.now()).date
-  studio = json.decode_strict<Studio>(io.read(options.studio.path())) catch json.Error(problem) {
-    fail BadFile { name: "{options.studio}", problem }
-  }
-
+  studio = decode<Studio>(options.studio, io.read(options.studio.path()))
   path = options.course.path()
-  if options.dry_run { return propose(options, studio, io.read(path), today) }
+  if options.dry_run {
+    return propose(options, studio, decode<Course>(options.course, io.read(path)), today)
+  }
 
   var saved: Outcome? = none
   io.update(path, contents => {
-    outcome = propose(options, studio, contents else fail io.error(path, :missing), today)
+    course = decode<Course>(options.course, contents else fail io.error(path, :missing))
+    outcome = propose(options, studio, course, today)
     saved = outcome
     concat([json.pretty(json.encode(outcome.proposal.course)), "\n"])
   })
@@ -120,7 +126,12 @@ fn run(options: Options) -> Outcome {
   saved else panic("an update that succeeds has made a proposal")
 }
 
-fn propose(options: Options, studio: Studio, course_json: [u8], today: Date) -> Outcome {
+fn decode<T: Json + Owned>(file: cli.File, contents: [u8]) -> T {
+  json.decode_strict<T>(contents) catch problem { fail BadFile { name: "{file}", problem } }
+}
+
+// Carries out the options, always in this order, and then plans.
+fn propose(options: Options, studio: Studio, take course: Course, today: Date) -> Outcome {
   // A restart only lifts the gaps after visits that are on record, so attendance comes first.
   claim before Course.attend(_, _, _) {
     Course.restart never called and Course.restart_kind never called
@@ -140,38 +151,32 @@ fn propose(options: Options, studio: Studio, course_json: [u8], today: Date) -> 
   claim before Course.miss(_, _) { Course.exchange never called }
   claim before Course.release(_, _) { Course.exchange never called }
 
-  var course = json.decode_strict<Course>(course_json) catch problem {
-    fail BadFile { name: "{options.course}", problem }
-  }
-
-  var unplanned = List<Visit>(), recordings = List<Recording>()
-  for attendance in options.attended {
-    date = attendance.date
-    if attendance.kind is some(kind) {
-      visit = Visit { date, kind }
-      if course.planned.has(visit) {
-        _ = course.record(visit, today)
-      } else {
-        unplanned.push(visit)
-      }
-    } else {
-      course.attend(date, today) catch :no_visit(_) { fail NothingToAttend { date } }
-    }
-  }
-
+  unplanned = attend_planned(edit course, options.attended, today)
   for date in options.missed { course.miss(date) }
-  for visit in unplanned { recordings.push(course.record(visit, today)) }
+  recordings = unplanned.map(visit => course.record(visit, today))
   if options.restart { course.restart(today) }
   for kind in options.restart_kind { course.restart_kind(kind, today) }
   for date in options.release { course.release(date) }
-  for fixing in options.fix { course.fix(fixing.visit) }
+  for named in options.fix { course.fix(named.visit) }
+  exchanges = options.exchange.map(trade => course.exchange(studio, trade.from, trade.to, today))
+  Outcome { proposal: spacing.plan(studio, course, today), exchanges, recordings }
+}
 
-  var exchanges = List<Exchange>()
-  for trade in options.exchange {
-    exchanges.push(course.exchange(studio, trade.from, trade.to, today))
+// Records the visits that were planned, and returns the others. Those have to wait for the run's
+// misses, since they may use a missed visit's session.
+fn attend_planned(edit course: Course, attended: [Attendance], today: Date) -> List<Visit> {
+  var unplanned = List<Visit>()
+  for attendance in attended {
+    match attendance {
+      :came_on(date) => course.attend(date, today) catch :no_visit(_) {
+        fail NothingToAttend { date }
+      }
+      :had(named) if course.planned.has(named.visit) => _ = course.record(named.visit, today)
+      :had(named) => unplanned.push(named.visit)
+    }
   }
 
-  Outcome { proposal: spacing.plan(studio, course, today), exchanges, recordings }
+  unplanned
 }
 
 fn report_error(exit_code: u8, message: Str) -> u8 {
