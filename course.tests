@@ -1,7 +1,7 @@
 import random
-import ./model
 import ./samples { course_of, date, seoul_studio, visit }
 import ./studio { StudioError }
+import ./worlds
 
 fn booked_course() -> Course {
   Course {
@@ -186,10 +186,10 @@ test "an exchange that's refused changes nothing" {
 }
 
 test "exchanges take the sessions that the model does, in its order, and no more" (seed: u32) {
-  var world = model.random_world(seed), rng = random.new(seed)
+  var world = worlds.random_world(seed), rng = random.new(seed)
   world.course.sessions["a"] += 3
   for later in 0..3 {
-    for planned in world.random_visits(Int(seed) + later) {
+    for planned in worlds.random_visits(world, Int(seed) + later) {
       if world.course.tally(planned.kind).unplaced == 0 { continue }
       world.course.planned.push_unique(planned)
       if rng.chance(0.3) { world.course.fix(planned) }
@@ -197,7 +197,7 @@ test "exchanges take the sessions that the model does, in its order, and no more
     }
   }
 
-  if each(false, true) { world.fix_some(seed, 2) }
+  if each(false, true) { worlds.fix_some(edit world, seed, 2) }
   var course = copy world.course
   for given_up in world.exchangeable("a") {
     expect course.exchange(world.studio, "a", "b", world.today)

@@ -1,203 +1,19 @@
 // A slow, plain planner, which tries every kind on every day. It's written from NOTES.md and
-// README.md, and calls none of the library's code.
-import random
+// README.md, and calls none of the library's code. worlds.tests draws the courses to try it on.
 import time { Date }
 import ./calendar { Span, Weekday }
 import ./course { Course, Visit }
 import ./studio { Gap, Studio }
-
-const kinds: List<Text> = ["a", "b", "c"]
-
-// Every small world's last valid day comes before this one.
-const days_in_world = 24
+import ./worlds
 
 pub data World { studio: Studio, course: Course, today: Date }
 
 // Day 0 is a Monday.
-fn day(number: Int) -> Date { Date.from_day_number(20_822 + number) }
+pub fn day(number: Int) -> Date { Date.from_day_number(20_822 + number) }
 
-fn number_of(date: Date) -> Int { date.day_number() - 20_822 }
+pub fn number_of(date: Date) -> Int { date.day_number() - 20_822 }
 
-pub fn random_world(seed: Int) -> World {
-  var rng = random.new(seed)
-  today = rng.below(6)
-  var course = Course {
-    bought_on: day(rng.below(3)),
-    sessions: Map(),
-    trips: random_spans(edit rng, 7),
-    protected: random_spans(edit rng, 2),
-    big_day: if rng.chance(0.3) { day(8 + rng.below(16)) } else { none },
-    restarted_on: if rng.chance(0.2) { day(rng.below(today + 1)) } else { none },
-  }
-
-  for kind in kinds {
-    used = if rng.chance(0.3) { 1 + rng.below(2) } else { 0 }
-    for _ in 0..used {
-      course.used.push(Visit { date: day(today - rng.below(6)), kind })
-    }
-
-    course.sessions[kind] = used + rng.below(3)
-  }
-
-  var world = World { studio: random_studio(edit rng), course, today: day(today) }
-  world.restart_some_kinds(seed)
-  world
-}
-
-// Some kinds were restarted a while ago, perhaps before a visit that she's had since.
-pub fn World.restart_some_kinds(edit self, seed: Int) {
-  var rng = random.stream(seed, 3)
-  for kind in @course.sessions.keys() {
-    if rng.chance(0.15) {
-      @course.restarted_kinds[kind] = day(number_of(@today) - rng.below(4))
-    }
-  }
-}
-
-// She may be free on only some weekdays, and may want a few days' notice.
-pub fn World.limit_her_days(edit self, seed: Int) {
-  var rng = random.stream(seed, 4)
-  if rng.chance(0.6) { @course.weekdays = rng.sample(Weekday.all, 1 + rng.below(6)) }
-  if rng.chance(0.6) { @course.notice_days = rng.below(7) }
-}
-
-// She fixes up to this many visits, on days that the calendar allows. They may not go together.
-pub fn World.fix_some(edit self, seed: Int, most: Int) {
-  var rng = random.stream(seed, 5)
-  for _ in 0..=rng.below(most) {
-    kind = rng.choice(@course.sessions.keys()) else return
-    visit = Visit { date: day(rng.below(@studio.validity_days + 2)), kind }
-    @course.fixed.add(visit)
-    if not @is_free(visit) and rng.chance(0.95) { @course.fixed.swap_remove(visit) }
-  }
-}
-
-fn random_studio(edit rng: random.Rng) -> Studio {
-  var studio = Studio {
-    recovery_days: Map(),
-    closed: random_spans(edit rng, 3),
-    validity_days: 10 + rng.below(12),
-  }
-
-  for weekday in Weekday.all {
-    if rng.chance(0.15) { studio.closed_weekdays.push(weekday) }
-  }
-
-  for from in kinds {
-    studio.recovery_days[from] = rng.below(3)
-    for to in kinds {
-      if rng.chance(0.5) { continue }
-      min_days = 1 + rng.below(5)
-      max_days: Int? = if rng.chance(0.6) { min_days + rng.below(4) } else { none }
-      studio.gaps.push(Gap { from, to, min_days, max_days })
-    }
-  }
-
-  studio
-}
-
-// A package of real size: two to four kinds, with three to eight sessions of each still to come.
-// The gaps are short, so that the model can try every day, and the package may or may not have
-// room.
-pub fn long_world(seed: Int) -> World {
-  var rng = random.new(seed)
-  sold = copy ["a", "b", "c", "d"][..2 + rng.below(3)]
-  days = 25 + rng.below(35)
-  today = rng.below(10)
-  var studio = Studio {
-    recovery_days: Map(),
-    closed_weekdays: rng.sample(Weekday.all, rng.below(3)),
-    closed: random_spans(edit rng, 3, days),
-    validity_days: days,
-  }
-
-  var course = Course {
-    bought_on: day(0),
-    sessions: Map(),
-    trips: random_spans(edit rng, 9, days),
-    protected: random_spans(edit rng, 2, days),
-    big_day: if rng.chance(0.3) { day(days - rng.below(8)) } else { none },
-    restarted_on: if rng.chance(0.2) { day(rng.below(today + 1)) } else { none },
-  }
-
-  for from in sold {
-    studio.recovery_days[from] = rng.below(3)
-    for to in sold {
-      if rng.chance(if from == to { 0.1 } else { 0.6 }) { continue }
-      min_days = if from == to { 3 + rng.below(5) } else { 1 + rng.below(4) }
-      max_days: Int? = if rng.chance(0.5) { min_days + rng.below(7) } else { none }
-      studio.gaps.push(Gap { from, to, min_days, max_days })
-    }
-
-    used = if rng.chance(0.3) { 1 + rng.below(2) } else { 0 }
-    for _ in 0..used {
-      course.used.push(Visit { date: day(rng.below(today + 1)), kind: from })
-    }
-
-    course.sessions[from] = used + 3 + rng.below(6)
-  }
-
-  World { studio, course, today: day(today) }
-}
-
-// A few sessions, in a package that lasts far longer than they need. The studio seldom opens, one
-// thing may keep her away for weeks, and an old visit may be far off.
-pub fn quiet_world(seed: Int) -> World {
-  var rng = random.new(seed)
-  var world = World {
-    studio: Studio {
-      recovery_days: Map.of_pairs([("a", rng.below(3)), ("b", rng.below(10))]),
-      closed_weekdays: rng.sample(Weekday.all, 5 + rng.below(2)),
-      validity_days: 200,
-    },
-    course: Course {
-      bought_on: day(0),
-      sessions: Map.of_pairs([("a", 1 + rng.below(4)), ("b", rng.below(2))]),
-    },
-    today: day(rng.below(7)),
-  }
-
-  last = 7 + rng.below(100)
-  away = Span { first: day(0), last: day(last) }
-  match rng.below(5) {
-    0 => world.studio.closed.push(away)
-    1 => world.course.trips.push(away)
-    2 => world.course.protected.push(away)
-    3 => world.course.missed = day(0).through(day(last))
-    else => world.course.planned.push(Visit { date: day(last), kind: "a" })
-  }
-
-  world
-}
-
-// She comes to the first few visits of her plan, and misses the next. She may also call off some
-// later ones, and book a trip.
-pub fn World.carry_on(edit self, seed: Int) {
-  if @course.planned.is_empty() { return }
-  var rng = random.stream(seed, 2)
-  for _ in 0..rng.below(min(@course.planned.size, 4)) {
-    @course.used.push(@course.planned.remove(0))
-  }
-
-  @today = day(number_of(@course.planned[0].date) + rng.below(2))
-  for at, visit in @course.planned {
-    if at == 0 or rng.chance(0.1) { @course.missed.push(visit.date) }
-  }
-
-  if rng.chance(0.3) {
-    @course.trips.append(random_spans(edit rng, 5, @studio.validity_days))
-  }
-}
-
-fn random_spans(edit rng: random.Rng, longest: Int, days: Int = days_in_world) -> List<Span> {
-  var spans = List<Span>()
-  for _ in 0..rng.below(3) {
-    first = rng.below(days)
-    spans.push(Span { first: day(first), last: day(first + rng.below(longest)) })
-  }
-
-  spans
-}
+expect day(0) == Date { year: 2027, month: 1, day: 4 }
 
 fn is_in(spans: [Span], number: Int) -> Bool {
   spans.any(span => number_of(span.first) <= number <= number_of(span.last))
@@ -209,7 +25,7 @@ fn World.listed(self, from: Str, to: Str) -> Gap? {
   @studio.gaps.first_where(gap => gap.from == from and gap.to == to)
 }
 
-fn World.is_free(self, visit: Visit) -> Bool {
+pub fn World.is_free(self, visit: Visit) -> Bool {
   number = number_of(visit.date)
   bought = number_of(@course.bought_on)
   for healing in number..=number + @recovery(visit.kind) {
@@ -532,12 +348,10 @@ fn add_outcomes(edit outcomes: Outcomes, others: Outcomes) {
 }
 
 test "merging the plans that end alike gives the outcomes of listing them all" (seed: u32) {
-  var world = random_world(seed)
-  world.course.planned = world.random_visits(seed)
-  if each(false, true) { world.fix_some(seed, 2) }
+  world = worlds.booked_world(seed, most_fixed: each(0, 2))
   var listed = Outcomes()
   for planned in world.all_plans().filter(planned => world.allows(planned)) {
-    placed = kinds.map(kind => Int(planned.count(visit => visit.kind == kind)))
+    placed = worlds.kinds.map(kind => Int(planned.count(visit => visit.kind == kind)))
     listed[placed] = max(world.score(planned).1, listed.get(placed) else 0)
   }
 
@@ -547,9 +361,9 @@ test "merging the plans that end alike gives the outcomes of listing them all" (
 // This is only for small worlds.
 fn World.all_plans(self) -> List<List<Visit>> {
   var plans: List<List<Visit>> = [[]]
-  for number in 0..days_in_world {
+  for number in 0..worlds.days_in_world {
     for at in 0..plans.size {
-      for kind in kinds {
+      for kind in worlds.kinds {
         visit = Visit { date: day(number), kind }
         if @may_follow(@course.used + plans[at], visit) { plans.push(plans[at] + [visit]) }
       }
@@ -558,19 +372,3 @@ fn World.all_plans(self) -> List<List<Visit>> {
 
   plans
 }
-
-// A few visits in order, which may or may not keep the rules.
-pub fn World.random_visits(self, seed: Int) -> List<Visit> {
-  var rng = random.stream(seed, 1), visits = List<Visit>(), number = number_of(@today) - 1
-  for kind in rng.sample(kinds + kinds, rng.below(5)) {
-    if (@course.used + visits).count(visit => visit.kind == kind)
-        < (@course.sessions.get(kind) else 0) {
-      number += 1 + rng.below(4)
-      visits.push(Visit { date: day(number), kind })
-    }
-  }
-
-  visits
-}
-
-expect day(0) == Date { year: 2027, month: 1, day: 4 }

@@ -1,5 +1,6 @@
 import ./model { Pair }
 import ./samples { course_of, date, seoul_studio, span, visit }
+import ./worlds
 
 test "a repair shows what's used, kept, new, dropped and unplaced" {
   course = Course {
@@ -105,7 +106,7 @@ fn mentions_a_restart(proposal: Proposal) -> Bool {
 test "the report says what a restart would save, if the model finds any or a reason names one" {
   var helped = 0, futile = 0
   for seed in 0..1_000 {
-    world = model.random_world(seed)
+    world = worlds.random_world(seed)
     saved = world.restarted().limits().score.0 - world.limits().score.0
     proposal = spacing.plan(world.studio, world.course, world.today)
     advice = lines_of(proposal, "A restart")
@@ -131,7 +132,7 @@ fn Pair.in_words(self) -> Text {
 test "the report has just the waits past a maximum that the model finds, in order" {
   var several = 0
   for seed in 0..2_000 {
-    drawn = model.random_world(seed)
+    drawn = worlds.random_world(seed)
     for world in [drawn, drawn.restarted()] {
       proposal = spacing.plan(world.studio, world.course, world.today)
       waits = world.long_waits(proposal.course.planned)
@@ -165,7 +166,7 @@ test "a restart that would only swap one session for another isn't said to be ne
 test "a restart isn't said to gain nothing when the search was cut short" {
   var unsure = 0
   for seed in 0..5_000 {
-    world = model.random_world(seed)
+    world = worlds.random_world(seed)
     proposal = spacing.plan(world.studio, world.course, world.today, effort: 0)
     if proposal.gained_by_restart > 0 or not mentions_a_restart(proposal) { continue }
     if world.restarted().limits().score.0 > proposal.course.planned.size {
@@ -210,7 +211,7 @@ test "a visit that was entered twice gets one warning, and starts one wait" {
 test "the report warns of just the used visits that the model finds too close, in order" {
   var several = 0
   for seed in 0..1_000 {
-    world = model.random_world(seed)
+    world = worlds.random_world(seed)
     pairs = world.close_pairs()
     expect lines_of(spacing.plan(world.studio, world.course, world.today), "Warning: the")
       == pairs.map(pair => "Warning: {pair.in_words()}, where the minimum is {pair.limit}.")
@@ -223,8 +224,8 @@ test "the report warns of just the used visits that the model finds too close, i
 test "the report says what her weekdays and notice cost, if the model finds that they cost any" {
   var helped = 0
   for seed in 0..1_000 {
-    var world = model.random_world(seed)
-    world.limit_her_days(seed)
+    var world = worlds.random_world(seed)
+    worlds.limit_her_days(edit world, seed)
     gained = world.on_any_day().limits().score.0 - world.limits().score.0
     advice = lines_of(spacing.plan(world.studio, world.course, world.today), "Coming")
     if gained > 0 {
@@ -242,10 +243,7 @@ test "the report says what her weekdays and notice cost, if the model finds that
 test "with fixed visits, each line has what the model finds that its change alone would gain" {
   var several = 0, released = 0, lost = 0
   for seed in 0..2_000 {
-    var world = model.random_world(seed)
-    world.course.planned = world.random_visits(seed)
-    world.limit_her_days(seed)
-    world.fix_some(seed, 2)
+    var world = worlds.booked_world(seed, has_limited_days: true, most_fixed: 2)
     if not world.limits().has_a_plan { continue }
 
     proposal = spacing.plan(world.studio, world.course, world.today)

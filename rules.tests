@@ -1,5 +1,5 @@
-import ./model
 import ./samples { course_of, date, seoul_studio, span, visit }
+import ./worlds
 
 fn package() -> Course { course_of([("laser", 3), ("peel", 2), ("facial", 3)]) }
 
@@ -85,8 +85,8 @@ test "a visit can't be in the past, on a closed or missed day, or after expiry" 
 test "the rules accept just what the model does" {
   var accepted = 0
   for seed in 0..5_000 {
-    world = model.random_world(seed)
-    planned = world.random_visits(seed)
+    world = worlds.random_world(seed)
+    planned = worlds.random_visits(world, seed)
     is_allowed = world.allows(planned)
     expect is_sound(world.studio, Course { ..world.course, planned }, world.today) == is_allowed
     if is_allowed and planned.size >= 2 { accepted += 1 }
@@ -105,10 +105,10 @@ test "a session that wasn't bought can't be planned" {
 test "her diary is kept by just the plans that the model accepts" {
   var accepted = 0, refused = 0
   for seed in 0..5_000 {
-    var world = model.random_world(seed)
-    planned = world.random_visits(seed)
+    var world = worlds.random_world(seed)
+    planned = worlds.random_visits(world, seed)
     if not world.allows(planned) { continue }
-    world.limit_her_days(seed)
+    worlds.limit_her_days(edit world, seed)
     world.course.planned = planned.filter(each => (each.date.day + seed) % 2 == 0)
     is_allowed = world.allows(planned)
     expect keeps_her_diary(world.course, planned, world.today) == is_allowed

@@ -3,6 +3,7 @@ import ./model { Limits, World }
 import ./shortfall { Reason }
 import ./studio { Gap }
 import ./samples { bride, course_of, date, seoul_studio, span, visit }
+import ./worlds
 
 fn first_plan(course: Course) -> Proposal { plan(seoul_studio(), course, course.bought_on) }
 
@@ -28,7 +29,7 @@ test "an empty or expired package has an empty plan" {
 }
 
 test "a plan places as many sessions as the model can" (seed: u32) {
-  world = model.random_world(seed)
+  world = worlds.random_world(seed)
   planned = plan(world.studio, world.course, world.today).course.planned
   expect world.allows(planned)
   expect world.score(planned) == world.limits().score
@@ -99,11 +100,11 @@ test "a repair places as many sessions and keeps as many visits as the model can
   seed: u32,
   is_old_plan_sound: Bool,
 ) {
-  var world = model.random_world(seed)
+  var world = worlds.random_world(seed)
   world.course.planned = if is_old_plan_sound {
     plan(world.studio, world.course, world.today).course.planned
   } else {
-    world.random_visits(seed).reversed()
+    worlds.random_visits(world, seed).reversed()
   }
 
   missed = world.course.planned.map(visit => visit.date).filter(day => (day.day + seed) % 3 == 0)
@@ -276,8 +277,7 @@ fn is_in_the_way(world: World, used: Visit, kind: Str, placed: Int) -> Bool {
 }
 
 test "whatever the effort, the model agrees with what's said to be certain" (seed: u32) {
-  var world = model.random_world(seed)
-  world.course.planned = world.random_visits(seed)
+  world = worlds.booked_world(seed)
   expect_true_statements(world, world.limits(), world.proposal(each(0, search.default_effort)))
 }
 
@@ -287,7 +287,7 @@ const little_effort = 2_000_000
 // The world after its first plan has been followed for a while, and then missed.
 fn after_a_miss(take world: World, seed: Int) -> World {
   world.course.planned = world.proposal(little_effort).course.planned
-  world.carry_on(seed)
+  worlds.carry_on(edit world, seed)
   world
 }
 
@@ -295,7 +295,7 @@ fn after_a_miss(take world: World, seed: Int) -> World {
 test "a long series gets the model's most sessions and fewest moves" {
   set_time_limit(120s)
   seed = each(0..60)
-  world = each(model.long_world(seed), after_a_miss(model.long_world(seed), seed))
+  world = each(worlds.long_world(seed), after_a_miss(worlds.long_world(seed), seed))
   limits = world.limits()
   proposal = world.proposal()
   expect world.score(proposal.course.planned) == limits.score
@@ -304,8 +304,8 @@ test "a long series gets the model's most sessions and fewest moves" {
 
 test "a search of a long series that's cut short says only what the model agrees with" (seed: u32) {
   set_time_limit(120s)
-  var world = after_a_miss(model.long_world(seed), seed)
-  world.restart_some_kinds(seed)
+  var world = after_a_miss(worlds.long_world(seed), seed)
+  worlds.restart_some_kinds(edit world, seed)
   limits = world.limits()
   for effort in [0, little_effort] {
     expect_true_statements(world, limits, world.proposal(effort))
@@ -314,7 +314,7 @@ test "a search of a long series that's cut short says only what the model agrees
 
 test "the long worlds have every reason, repairs that move several visits, and unsure plans" {
   proposals =
-    List.filled_by(60, seed => after_a_miss(model.long_world(seed), seed).proposal(little_effort))
+    List.filled_by(60, seed => after_a_miss(worlds.long_world(seed), seed).proposal(little_effort))
   reasons = proposals.flat_map(proposal => proposal.unplaced.map((_, unplaced) => unplaced.reason))
   expect reasons.any(reason => reason is :overdue(_))
   expect reasons.any(reason => reason is :held_back(_))
@@ -325,7 +325,7 @@ test "the long worlds have every reason, repairs that move several visits, and u
 }
 
 test "the search looks far enough ahead in a package that lasts for months" (seed: u32) {
-  world = model.quiet_world(seed)
+  world = worlds.quiet_world(seed)
   expect world.score(world.proposal().course.planned) == world.limits().score
 }
 
@@ -386,17 +386,15 @@ test "notice counts from today, even before the purchase, and may be of any leng
 }
 
 test "a plan around her weekdays and notice is as good as the model's" (seed: u32) {
-  var world = model.random_world(seed)
-  world.course.planned = world.random_visits(seed)
-  world.limit_her_days(seed)
+  world = worlds.booked_world(seed, has_limited_days: true)
   limits = world.limits()
   expect world.score(world.proposal().course.planned) == limits.score
   expect_true_statements(world, limits, world.proposal(each(0, search.default_effort)))
 }
 
 test "the search looks far enough ahead of a long notice" (seed: u32) {
-  var world = model.quiet_world(seed)
-  world.limit_her_days(seed)
+  var world = worlds.quiet_world(seed)
+  worlds.limit_her_days(edit world, seed)
   world.course.notice_days *= 25
   expect world.score(world.proposal().course.planned) == world.limits().score
 }
@@ -448,10 +446,7 @@ fn World.fixed_through(self, last_day: Int) -> World {
 test "a plan around fixed visits is as good as the model's, and is refused only if it has none" {
   var kept = 0, out_of_reach = 0
   for seed in 0..3_000 {
-    var world = model.random_world(seed)
-    world.course.planned = world.random_visits(seed)
-    if seed % 2 == 0 { world.limit_her_days(seed) }
-    world.fix_some(seed, 3)
+    world = worlds.booked_world(seed, has_limited_days: seed % 2 == 0, most_fixed: 3)
     limits = world.limits()
     _ = checked_proposal(world, limits, 0)
     if checked_proposal(world, limits, search.default_effort) is some(proposal) {
@@ -467,10 +462,10 @@ test "a plan around fixed visits is as good as the model's, and is refused only 
 }
 
 fn long_world_with_diary(seed: Int) -> World {
-  var world = model.long_world(seed)
+  var world = worlds.long_world(seed)
   if seed % 2 == 0 { world = after_a_miss(world, seed) }
-  if seed % 3 == 0 { world.limit_her_days(seed) }
-  world.fix_some(seed, 3)
+  if seed % 3 == 0 { worlds.limit_her_days(edit world, seed) }
+  worlds.fix_some(edit world, seed, 3)
   world
 }
 
@@ -496,7 +491,7 @@ test "a search around fixed visits that's cut short refuses no saved plan, and s
 }
 
 test "the search looks as far ahead as a fixed visit, and beyond it" (seed: u32) {
-  var world = model.quiet_world(seed)
+  var world = worlds.quiet_world(seed)
   world.course.fix(Visit {
     date: world.today.plus_days(seed % 180) else panic("it's soon"),
     kind: "a",
@@ -551,8 +546,8 @@ test "series that have to stretch to their fixed visits leave room for the rest,
 test "a search that misses a plan for her fixed visits says that it was cut short" {
   var missed = 0
   for seed in 0..400 {
-    var world = model.long_world(seed)
-    world.fix_some(seed, 4)
+    var world = worlds.long_world(seed)
+    worlds.fix_some(edit world, seed, 4)
     _ = world.proposal(effort: 0) catch Refusal(refused) {
       if refused.obstacle is :not_found or refused.obstacle is :out_of_reach {
         _ = world.proposal(little_effort) catch _ { continue }
@@ -576,18 +571,16 @@ fn expect_no_simple_gain(world: World) {
 
 test "no small plan lacks a session or an old date that could simply be given" {
   for seed in 0..3_000 {
-    var world = model.random_world(seed)
-    world.course.planned = world.random_visits(seed)
-    if seed % 2 == 0 { world.limit_her_days(seed) }
-    if seed % 3 == 0 { world.fix_some(seed, 3) }
+    most_fixed = if seed % 3 == 0 { 3 } else { 0 }
+    world = worlds.booked_world(seed, has_limited_days: seed % 2 == 0, most_fixed: most_fixed)
     expect_no_simple_gain(world)
   }
 }
 
 test "no long plan lacks a session or an old date that could simply be given" (seed: u32) {
   set_time_limit(120s)
-  expect_no_simple_gain(model.long_world(seed))
-  expect_no_simple_gain(after_a_miss(model.long_world(seed), seed))
+  expect_no_simple_gain(worlds.long_world(seed))
+  expect_no_simple_gain(after_a_miss(worlds.long_world(seed), seed))
   expect_no_simple_gain(long_world_with_diary(seed))
-  expect_no_simple_gain(model.quiet_world(seed))
+  expect_no_simple_gain(worlds.quiet_world(seed))
 }

@@ -5,8 +5,8 @@ import server/scenarios {
 import json
 import random
 import spacing/calendar { PositiveDays }
-import /model
 import /samples { course_of, date, span, visit }
+import /worlds
 
 const lasers = `{"bought_on": "2027-01-04", "sessions": {"laser": 3}}`
 
@@ -298,7 +298,7 @@ test "whichever kinds are restarted, no wait from another passes its maximum" wi
   with_tool(() => {
     var lifted = 0
     for seed in 0..150 {
-      var world = model.random_world(seed), rng = random.new(seed), restarted = List<Text>()
+      var world = worlds.random_world(seed), rng = random.new(seed), restarted = List<Text>()
       world.course = Course { ..world.course, restarted_on: none, restarted_kinds: Map() }
       write_file("studio", json.encode(world.studio))
       write_file("course", json.encode(world.course))
@@ -850,9 +850,8 @@ test "any treatment that she can have had is recorded, and binds her whole plan"
   with_tool(() => {
     var recorded = 0, replaced = 0
     for seed in 0..600 {
-      var world = model.random_world(seed), rng = random.new(seed)
-      world.course.planned = world.random_visits(seed)
-      if seed % 3 == 0 { world.fix_some(seed, 2) }
+      var world = worlds.booked_world(seed, most_fixed: if seed % 3 == 0 { 2 } else { 0 })
+      var rng = random.new(seed)
       world.today = Date.from_day_number(world.today.day_number() + rng.below(4))
       world.course.missed =
         world.course.planned.map(each => each.date).filter(day => day < world.today)
@@ -1001,13 +1000,13 @@ test "withdrawing a kind that she has none of changes no plan and no exit code" 
   set_time_limit(120s)
   with_tool(() => {
     for seed in 0..100 {
-      var world = model.random_world(seed)
+      var world = worlds.random_world(seed)
       kind = world.course.sessions.keys()[seed % 3]
       world.course.sessions[kind] = 0
       world.course.used.retain(used => used.kind != kind)
-      world.course.planned = world.random_visits(seed)
-      if seed % 2 == 0 { world.limit_her_days(seed) }
-      if seed % 4 < 2 { world.fix_some(seed, 2) }
+      most_fixed = if seed % 4 < 2 { 2 } else { 0 }
+      world =
+        worlds.with_bookings(world, seed, has_limited_days: seed % 2 == 0, most_fixed: most_fixed)
 
       today = world.today
       for option in [
