@@ -96,7 +96,7 @@ test "sessions that are crowded out by two maximum gaps are told that a restart 
 }
 
 fn lines_of(proposal: Proposal, start: Str) -> List<Text> {
-  text(proposal).lines().filter(line => line.starts_with(start)).map(line => copy line)
+  samples.lines_starting(text(proposal), start)
 }
 
 fn mentions_a_restart(proposal: Proposal) -> Bool {

@@ -22,3 +22,7 @@ pub fn visit(kind: Str, day: Str) -> Visit { Visit { date: date(day), kind } }
 pub fn course_of(sessions: [(Text, Size)]) -> Course {
   Course { bought_on: date("2027-01-04"), sessions: Map.of_pairs(copy sessions) }
 }
+
+pub fn lines_starting(text: Str, start: Str) -> List<Text> {
+  text.lines().filter(line => line.starts_with(start)).map(line => copy line)
+}

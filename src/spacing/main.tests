@@ -8,12 +8,12 @@ import spacing/calendar { PositiveDays }
 import /samples { course_of, date, span, visit }
 import /worlds
 
-const lasers = `{"bought_on": "2027-01-04", "sessions": {"laser": 3}}`
+fn lasers(count: Size) -> Course { course_of([("laser", count)]) }
 
 fn with_tool(scene: fn()) {
   scenarios.run(main, autostart: false, files: [], () => {
     write_file("studio", samples.studio_json)
-    write_file("course", lasers)
+    write_course(lasers(3))
     scene()
   })
 }
@@ -47,7 +47,7 @@ test "a course is planned, saved and repaired" with scenarios {
 
 test "the days that she called off are remembered from one run to the next" with scenarios {
   with_tool(() => {
-    write_file("course", lasers.replace(`"laser": 3`, `"laser": 1`))
+    write_course(lasers(1))
     _ = spacing("--today 2027-01-04")
     _ = spacing("--today 2027-01-04 --missed 2027-01-04")
     expect spacing("--today 2027-01-04 --missed 2027-01-05").stdout
@@ -70,8 +70,7 @@ test "unplaced sessions give exit code 1, and a restart brings them back" with s
 test "a restart that's asked for on the day of a visit works on that day" with scenarios {
   with_tool(() => {
     _ = spacing("--today 2027-01-04")
-    saved = read_file("course") else panic("it was saved")
-    write_file("course", saved.replace(`"trips": []`, `"trips": ["2027-01-20..2027-03-01"]`))
+    write_course(Course { ..saved_course(), trips: [span("2027-01-20..2027-03-01")] })
     expect spacing("--today 2027-01-04 --attended 2027-01-04").stdout.contains("only a restart")
 
     expect spacing("--today 2027-01-04 --restart").exit_code == 0
@@ -82,7 +81,7 @@ test "a restart that's asked for on the day of a visit works on that day" with s
 test "a restart lifts the gap after a visit that's recorded in the same run" with scenarios {
   with_tool(() => {
     write_course(Course {
-      ..course_of([("laser", 3)]),
+      ..lasers(3),
       planned: [visit("laser", "2027-01-04")],
       trips: [span("2027-01-20..2027-03-01")],
     })
@@ -95,8 +94,9 @@ test "a restart lifts the gap after a visit that's recorded in the same run" wit
 
 test "a dry run prints the same plan, and saves nothing" with scenarios {
   with_tool(() => {
+    before = read_file("course")
     tried = spacing("--today 2027-01-04 --dry-run")
-    expect read_file("course") == lasers
+    expect read_file("course") == before
     expect spacing("--today 2027-01-04") == tried
   })
 }
@@ -115,16 +115,48 @@ test "a run that's refused leaves the course as it was" with scenarios {
   })
 }
 
+// The other tests have the program's own types write their files, so wouldn't notice a new format.
+test "a file that was typed, or saved by an earlier version, is read" with scenarios {
+  with_tool(() => {
+    write_file(
+      "course",
+      """
+        \{
+          "bought_on": "2027-01-04",
+          "sessions": \{"laser": 2},
+          "trips": ["2027-03-20..2027-03-28"],
+          "weekdays": ["saturday"],
+          "big_day": "2027-05-01",
+          "restarted_on": "2027-03-02",
+          "used": [\{"date": "2027-01-04", "kind": "laser"}],
+          "planned": [\{"date": "2027-03-13", "kind": "laser"}]
+        }
+        """,
+    )
+
+    expect spacing("--today 2027-03-09").exit_code == 0
+    expect saved_course() == Course {
+      ..lasers(2),
+      trips: [span("2027-03-20..2027-03-28")],
+      weekdays: [:saturday],
+      big_day: date("2027-05-01"),
+      restarted_on: date("2027-03-02"),
+      used: [visit("laser", "2027-01-04")],
+      planned: [visit("laser", "2027-03-13")],
+    }
+  })
+}
+
 test "a missing file, a misspelled field and an unknown kind are refused" with scenarios {
   with_tool(() => {
     expect run_command("studio nobody --today 2027-01-04")
       == refusal(`"nobody": no such file or folder`)
 
-    write_file("course", lasers.replace(`"sessions"`, `"protect": ["2027-01-05"], "sessions"`))
+    write_file("course", `{"bought_on": "2027-01-04", "protect": ["2027-01-05"], "sessions": {}}`)
     expect spacing("--today 2027-01-04")
       == refusal("course: line 1: protect isn't allowed here. Did you mean protected?")
 
-    write_file("course", lasers.replace("laser", "lazer"))
+    write_course(course_of([("lazer", 3)]))
     expect spacing("--today 2027-01-04") == refusal("the studio has no treatment called lazer")
   })
 }
@@ -133,8 +165,7 @@ test "a damaged studio, an overdrawn course and a mistyped option are refused" w
   with_tool(() => {
     expect spacing("--today 2027-01-04 --mised 2027-01-04").exit_code == 2
 
-    extra = `"used": [{"date": "2027-01-04", "kind": "peel"}], "sessions"`
-    write_file("course", lasers.replace(`"sessions"`, extra))
+    write_course(Course { ..lasers(3), used: [visit("peel", "2027-01-04")] })
     expect spacing("--today 2027-01-04")
       == refusal("more peel sessions are used or planned than were bought")
 
@@ -162,26 +193,29 @@ test "whatever fails, the file holds the old course or the new one" with scenari
 }
 
 // Her lasers are overdue, and she has missed a booster that isn't.
-const overdue_lasers = """
-  \{
-    "bought_on": "2027-01-04",
-    "sessions": \{"laser": 3, "booster": 2},
-    "trips": ["2027-03-20..2027-03-28"],
-    "used": [\{"date": "2027-01-04", "kind": "laser"}, \{"date": "2027-02-15", "kind": "booster"}],
-    "planned": [
-      \{"date": "2027-03-08", "kind": "booster"},
-      \{"date": "2027-03-15", "kind": "laser"},
-      \{"date": "2027-04-05", "kind": "laser"}
-    ]
+fn overdue_lasers() -> Course {
+  Course {
+    ..course_of([("laser", 3), ("booster", 2)]),
+    trips: [span("2027-03-20..2027-03-28")],
+    used: [visit("laser", "2027-01-04"), visit("booster", "2027-02-15")],
+    planned: [
+      visit("booster", "2027-03-08"),
+      visit("laser", "2027-03-15"),
+      visit("laser", "2027-04-05"),
+    ],
   }
-  """
+}
 
 const after_the_miss = "--today 2027-03-09 --missed 2027-03-08"
 
 test "a new or a saved restart is followed by a line for each wait past a maximum" with scenarios {
   with_tool(() => {
-    (saved, option) = each(("", " --restart"), (`"restarted_on": "2027-03-02", `, ""))
-    write_file("course", overdue_lasers.replace(`"used"`, saved + `"used"`))
+    (course, option) = each(
+      (overdue_lasers(), " --restart"),
+      (Course { ..overdue_lasers(), restarted_on: date("2027-03-02") }, ""),
+    )
+
+    write_course(course)
     expect spacing(after_the_miss + option) == CommandResult {
       stdout: """
         2027-01-04 mon  laser    1 of 3  used
@@ -203,7 +237,7 @@ test "a new or a saved restart is followed by a line for each wait past a maximu
 }
 
 fn long_waits(run: CommandResult) -> List<Text> {
-  run.stdout.lines().filter(line => line.starts_with("Past the maximum")).map(line => copy line)
+  samples.lines_starting(run.stdout, "Past the maximum")
 }
 
 fn saved_course() -> Course {
@@ -212,7 +246,7 @@ fn saved_course() -> Course {
 
 test "a restart of her lasers leaves the booster's maximum in force" with scenarios {
   with_tool(() => {
-    write_file("course", overdue_lasers)
+    write_course(overdue_lasers())
     restarted = spacing("{after_the_miss} --restart-kind laser")
     expect restarted.exit_code == 0 and restarted.stdout.count("moved from") == 2
 
@@ -228,15 +262,9 @@ test "a restart of her lasers leaves the booster's maximum in force" with scenar
   })
 }
 
-fn edit_course(before: Str, after: Str) {
-  saved = read_file("course") else panic("it was saved")
-  expect saved.contains(before)
-  write_file("course", saved.replace(before, after))
-}
-
 test "a kind's restart still counts after another kind's" with scenarios {
   with_tool(() => {
-    write_file("course", overdue_lasers)
+    write_course(overdue_lasers())
     first = spacing("{after_the_miss} --restart-kind booster")
     expect first.exit_code == 1 and long_waits(first).is_empty()
     expect first.stdout.ends_with("""
@@ -245,7 +273,7 @@ test "a kind's restart still counts after another kind's" with scenarios {
 
       """)
 
-    edit_course("2027-03-20..2027-03-28", "2027-03-09..2027-03-28")
+    write_course(Course { ..saved_course(), trips: [span("2027-03-09..2027-03-28")] })
     second = spacing("--today 2027-03-09 --restart-kind laser")
     expect second.exit_code == 0 and long_waits(second).size == 2
     for kind in ["laser", "booster"] {
@@ -256,7 +284,7 @@ test "a kind's restart still counts after another kind's" with scenarios {
 
 test "several kinds can be restarted at once" with scenarios {
   with_tool(() => {
-    write_file("course", overdue_lasers)
+    write_course(overdue_lasers())
     expect spacing("{after_the_miss} --restart-kind laser --restart-kind booster --dry-run")
       == spacing("{after_the_miss} --restart")
   })
@@ -264,10 +292,11 @@ test "several kinds can be restarted at once" with scenarios {
 
 test "a kind that isn't in her package can't be restarted" with scenarios {
   with_tool(() => {
-    write_file("course", overdue_lasers)
+    write_course(overdue_lasers())
+    before = read_file("course")
     expect spacing("{after_the_miss} --restart-kind laser --restart-kind peel")
       == refusal("the package has no treatment called peel")
-    expect read_file("course") == overdue_lasers
+    expect read_file("course") == before
   })
 }
 
@@ -276,18 +305,14 @@ fn write_course(course: Course) { write_file("course", json.encode(course)) }
 test "a kind's restart doesn't lift the gap after a visit later that day" with scenarios {
   with_tool(() => {
     planned = [visit("laser", "2027-03-02"), visit("laser", "2027-03-23")]
-    write_course(Course {
-      ..course_of([("laser", 3)]),
-      used: [visit("laser", "2027-01-04")],
-      planned,
-    })
+    write_course(Course { ..lasers(3), used: [visit("laser", "2027-01-04")], planned })
 
     expect long_waits(spacing("--today 2027-03-02 --restart-kind laser")) == [
       "Past the maximum: the laser on 2027-03-02 is 57 days after the laser on 2027-01-04, where the maximum is 45.",
     ]
     expect saved_course().planned == planned
 
-    edit_course(`"trips": []`, `"trips": ["2027-03-10..2027-04-30"]`)
+    write_course(Course { ..saved_course(), trips: [span("2027-03-10..2027-04-30")] })
     late = spacing("--today 2027-03-03 --attended 2027-03-02")
     expect late.exit_code == 1 and long_waits(late).is_empty()
     expect late.stdout.contains("laser 3 of 3. The maximum gap after the laser on 2027-03-02 can't")
@@ -324,7 +349,7 @@ test "whichever kinds are restarted, no wait from another passes its maximum" wi
 test "a warning about used visits changes no exit code" with scenarios {
   with_tool(() => {
     used = [visit("laser", "2027-01-04"), visit("laser", "2027-01-11")]
-    write_course(Course { ..course_of([("laser", 3)]), used })
+    write_course(Course { ..lasers(3), used })
     warned = spacing("--today 2027-01-12")
     expect warned.exit_code == 0 and warned.stdout.count("Warning:") == 1
     expect spacing("--today 2027-01-13").stdout.count("Warning:") == 1
@@ -333,18 +358,18 @@ test "a warning about used visits changes no exit code" with scenarios {
 
 const weekday_line = "Coming on any weekday, without notice, would make room for 1 more session.\n"
 
-fn saturday_lasers(big_day: Str) -> Text {
-  lasers.replace(`"sessions"`, `"weekdays": ["saturday"], "big_day": "` + big_day + `", "sessions"`)
+fn saturday_lasers(big_day: Str) -> Course {
+  Course { ..lasers(3), weekdays: [:saturday], big_day: date(big_day) }
 }
 
 test "visits are planned on just her weekdays" with scenarios {
   with_tool(() => {
-    write_file("course", saturday_lasers("2027-02-26"))
+    write_course(saturday_lasers("2027-02-26"))
     expect spacing("--today 2027-01-04").exit_code == 0
     expect saved_course().planned
       == [visit("laser", "2027-01-09"), visit("laser", "2027-01-30"), visit("laser", "2027-02-20")]
 
-    write_file("course", saturday_lasers("2027-02-25"))
+    write_course(saturday_lasers("2027-02-25"))
     short = spacing("--today 2027-01-04")
     expect short.exit_code == 1
     expect saved_course().planned.size == 2 and short.stdout.count(" sat  laser") == 2
@@ -354,37 +379,42 @@ test "visits are planned on just her weekdays" with scenarios {
 
 test "no weekdays at all, or a negative notice, is refused" with scenarios {
   with_tool(() => {
-    (field, message) = each(
-      (`"weekdays": []`, `course: "weekdays": can't be empty`),
-      (`"notice_days": -1`, `course: "notice_days": must be at least 0`),
+    (contents, message) = each(
+      (
+        `{"bought_on": "2027-01-04", "sessions": {"laser": 3}, "weekdays": []}`,
+        `course: "weekdays": can't be empty`,
+      ),
+      (
+        `{"bought_on": "2027-01-04", "sessions": {"laser": 3}, "notice_days": -1}`,
+        `course: "notice_days": must be at least 0`,
+      ),
     )
 
-    contents = lasers.replace(`"sessions"`, field + `, "sessions"`)
     write_file("course", contents)
     expect spacing("--today 2027-01-04") == refusal(message)
     expect read_file("course") == contents
   })
 }
 
-fn write_near_visits(notice_days: Size) {
-  write_course(Course {
+fn near_visits(notice_days: Size) -> Course {
+  Course {
     ..course_of([("booster", 1), ("facial", 1)]),
     planned: [visit("booster", "2027-01-11"), visit("facial", "2027-01-13")],
     notice_days,
     big_day: date("2027-01-19"),
-  })
+  }
 }
 
 test "a moved visit gets her notice, and one that's nearer may stay" with scenarios {
   with_tool(() => {
     facial = visit("facial", "2027-01-13")
-    write_near_visits(3)
+    write_course(near_visits(3))
     for options in ["--today 2027-01-12 --missed 2027-01-11", "--today 2027-01-13"] {
       expect spacing(options).exit_code == 0
       expect saved_course().planned == [facial, visit("booster", "2027-01-15")]
     }
 
-    write_near_visits(4)
+    write_course(near_visits(4))
     short = spacing("--today 2027-01-12 --missed 2027-01-11")
     expect short.exit_code == 1 and short.stdout.contains("Dropped: the booster on 2027-01-11.")
     expect saved_course().planned == [facial]
@@ -395,7 +425,7 @@ test "a moved visit gets her notice, and one that's nearer may stay" with scenar
 test "a visit that she fixes needs neither her weekday nor her notice" with scenarios {
   with_tool(() => {
     write_course(Course {
-      ..course_of([("laser", 2)]),
+      ..lasers(2),
       used: [visit("laser", "2027-01-04")],
       planned: [visit("laser", "2027-02-15")],
       weekdays: [:monday, :friday],
@@ -418,7 +448,7 @@ test "a visit that she fixes needs neither her weekday nor her notice" with scen
 
 test "fixing a visit moves just that one, and releasing it moves none" with scenarios {
   with_tool(() => {
-    write_file("course", samples.bride_json)
+    write_course(samples.bride())
     _ = spacing("--today 2027-01-04")
     before = saved_course().planned
     first = spacing("--today 2027-01-04 --fix 2027-04-28=facial")
@@ -440,9 +470,7 @@ test "fixing a visit moves just that one, and releasing it moves none" with scen
   })
 }
 
-fn write_one_laser_used() {
-  write_course(Course { ..course_of([("laser", 3)]), used: [visit("laser", "2027-01-04")] })
-}
+fn one_laser_used() -> Course { Course { ..lasers(3), used: [visit("laser", "2027-01-04")] } }
 
 fn out_of_reach(day: Str) -> CommandResult {
   refusal("the laser fixed on {day} can't be kept: no plan leads up to it within the maximum gaps")
@@ -450,7 +478,7 @@ fn out_of_reach(day: Str) -> CommandResult {
 
 test "a fixed visit that's too far off to bridge needs a restart" with scenarios {
   with_tool(() => {
-    write_one_laser_used()
+    write_course(one_laser_used())
     expect spacing("--today 2027-01-05 --fix 2027-04-05=laser") == out_of_reach("2027-04-05")
     expect spacing("--today 2027-01-05 --fix 2027-04-05=laser --restart-kind laser").exit_code == 0
   })
@@ -459,11 +487,11 @@ test "a fixed visit that's too far off to bridge needs a restart" with scenarios
 test "a visit is planned ahead of a fixed one, and a trip that spoils it is refused"
     with scenarios {
   with_tool(() => {
-    write_one_laser_used()
+    write_course(one_laser_used())
     expect spacing("--today 2027-01-05 --fix 2027-04-03=laser").exit_code == 0
     expect saved_course().planned == [visit("laser", "2027-02-17"), visit("laser", "2027-04-03")]
 
-    edit_course(`"trips": []`, `"trips": ["2027-02-15..2027-02-20"]`)
+    write_course(Course { ..saved_course(), trips: [span("2027-02-15..2027-02-20")] })
     before = read_file("course")
     expect spacing("--today 2027-01-06") == out_of_reach("2027-04-03")
     expect read_file("course") == before
@@ -491,7 +519,7 @@ test "a visit that can't be fixed or released leaves the course as it was" with 
       ("--release 2027-01-11", "no visit is fixed on 2027-01-11"),
     )
 
-    write_file("course", samples.bride_json)
+    write_course(samples.bride())
     if each(false, true) { _ = spacing("--today 2027-01-04") }
     before = read_file("course")
     refused = spacing("--today 2027-01-04 {options}")
@@ -502,7 +530,7 @@ test "a visit that can't be fixed or released leaves the course as it was" with 
 
 test "a run records misses, then releases, then fixes" with scenarios {
   with_tool(() => {
-    write_file("course", samples.bride_json)
+    write_course(samples.bride())
     _ = spacing("--today 2027-01-04 --fix 2027-01-14=laser")
     expect spacing("--today 2027-01-04 --release 2027-01-14 --missed 2027-01-14")
       == refusal("no visit is fixed on 2027-01-14")
@@ -526,7 +554,7 @@ test "two desks that fix visits which clash act as if they took turns" with scen
 
 test "a fixed visit stays though it costs a session, until she calls it off" with scenarios {
   with_tool(() => {
-    write_course(Course { ..course_of([("laser", 3)]), big_day: date("2027-02-26") })
+    write_course(Course { ..lasers(3), big_day: date("2027-02-26") })
     short = spacing("--today 2027-01-04 --fix 2027-01-14=laser")
     expect short.exit_code == 1 and saved_course().planned.size == 2
     expect short.stdout.starts_with("2027-01-14 thu  laser  1 of 3  fixed\n")
@@ -549,7 +577,7 @@ fn from_totals(run: CommandResult) -> Text {
 
 test "a session with no date is exchanged, and only that run says so" with scenarios {
   with_tool(() => {
-    write_file("course", saturday_lasers("2027-02-25"))
+    write_course(saturday_lasers("2027-02-25"))
     _ = spacing("--today 2027-01-04")
     expect saved_course().planned == [visit("laser", "2027-01-09"), visit("laser", "2027-01-30")]
 
@@ -575,7 +603,7 @@ test "a session with no date is exchanged, and only that run says so" with scena
 }
 
 fn plan_the_bride() -> List<Visit> {
-  write_file("course", samples.bride_json)
+  write_course(samples.bride())
   _ = spacing("--today 2027-01-04")
   saved_course().planned
 }
@@ -629,7 +657,7 @@ test "an exchange can take the session that an earlier one gave her" with scenar
 test "a missed visit that's exchanged is neither dropped nor moved" with scenarios {
   with_tool(() => {
     write_course(Course {
-      ..course_of([("laser", 3)]),
+      ..lasers(3),
       used: [visit("laser", "2027-01-04")],
       planned: [visit("laser", "2027-01-25"), visit("laser", "2027-02-15")],
     })
@@ -692,7 +720,7 @@ test "an exchange that's refused says why, and saves nothing" with scenarios {
     )
 
     write_course(Course {
-      ..course_of([("laser", 2)]),
+      ..lasers(2),
       used: [visit("laser", "2027-01-04")],
       planned: [visit("laser", "2027-01-25")],
     })
@@ -720,7 +748,7 @@ test "an exchange takes a visit that the run releases, and not one that it fixes
 
 test "a session that has to lead up to a fixed visit can't be exchanged" with scenarios {
   with_tool(() => {
-    write_one_laser_used()
+    write_course(one_laser_used())
     _ = spacing("--today 2027-01-05 --fix 2027-04-03=laser")
     before = read_file("course")
     expect spacing("--today 2027-01-05 --exchange laser=facial") == out_of_reach("2027-04-03")
@@ -731,7 +759,7 @@ test "a session that has to lead up to a fixed visit can't be exchanged" with sc
 test "the new session needs her notice, even on the day that she gave up" with scenarios {
   with_tool(() => {
     planned = [visit("laser", "2027-01-05")]
-    write_course(Course { ..course_of([("laser", 1)]), planned, notice_days: 3 })
+    write_course(Course { ..lasers(1), planned, notice_days: 3 })
     expect spacing("--today 2027-01-04 --exchange laser=facial").exit_code == 0
     expect saved_course().planned == [visit("facial", "2027-01-07")]
   })
@@ -739,7 +767,7 @@ test "the new session needs her notice, even on the day that she gave up" with s
 
 test "two desks that exchange her only session act as if they took turns" with scenarios {
   with_tool(() => {
-    write_course(course_of([("laser", 1)]))
+    write_course(lasers(1))
     check_concurrent(
       "studio course --today 2027-01-04 --exchange laser=facial",
       "studio course --today 2027-01-04 --exchange laser=peel",
@@ -791,7 +819,7 @@ test "a laser that she had is recorded, though a run has moved it" with scenario
     if each(true, false) {
       _ = spacing("--today 2027-01-05 --missed 2027-01-04")
     } else {
-      edit_course(`"2027-03-13"`, `"2027-03-13", "2027-01-09"`)
+      write_course(Course { ..saved_course(), protected: [span("2027-03-13"), span("2027-01-09")] })
       _ = spacing("--today 2027-01-04")
       record = "--today 2027-01-04 --attended 2027-01-04=laser"
       lines += "Warning: recovery from the laser on 2027-01-04 reaches a protected day.\n"
@@ -898,12 +926,12 @@ test "naming the kind of a planned visit changes nothing, whatever else is misse
 test "a treatment is recorded after other attendance, and before restarts and exchanges"
     with scenarios {
   with_tool(() => {
-    write_course(course_of([("laser", 4)]))
+    write_course(lasers(4))
     _ = spacing("--today 2027-01-04")
     expect spacing("--today 2027-01-04 --attended 2027-01-04=peel --attended 2027-01-04")
       == refusal("she already has a used visit on 2027-01-04")
 
-    edit_course(`"trips": []`, `"trips": ["2027-01-20..2027-03-01"]`)
+    write_course(Course { ..saved_course(), trips: [span("2027-01-20..2027-03-01")] })
     attended = "--attended 2027-01-10=laser --attended 2027-01-04"
     run = spacing("--today 2027-01-10 --exchange laser=facial --restart-kind laser {attended}")
     expect run.exit_code == 0 and run.stdout.ends_with("""
@@ -940,7 +968,7 @@ test "a big day that isn't after the purchase is refused, and her visits stay" w
   with_tool(() => {
     expect plan_the_bride().size == 14
     big_day = each("2026-05-01", "2027-01-04")
-    edit_course("2027-05-01", big_day)
+    write_course(Course { ..saved_course(), big_day: date(big_day) })
     before = read_file("course")
     expect spacing("--today 2027-01-04")
       == refusal("the big day, {big_day}, has to be after the day of purchase, 2027-01-04")
@@ -965,7 +993,7 @@ fn write_studio_without(take studio: Studio, kind: Str) {
 
 test "she can exchange all of a kind that the studio has withdrawn" with scenarios {
   with_tool(() => {
-    write_course(course_of([("laser", 2)]))
+    write_course(lasers(2))
     if each(false, true) { _ = spacing("--today 2027-01-04") }
     write_studio_without(samples.seoul_studio(), "laser")
     run = spacing("--today 2027-01-04 --exchange laser=facial --exchange laser=facial")
@@ -986,7 +1014,7 @@ test "she can exchange all of a kind that the studio has withdrawn" with scenari
 
 test "a withdrawn kind is refused while she has any of it, used or not" with scenarios {
   with_tool(() => {
-    var course = course_of([("laser", 2)])
+    var course = lasers(2)
     if each(false, true) { course.used.push(visit("laser", "2027-01-04")) }
     write_course(course)
     write_studio_without(samples.seoul_studio(), "laser")
@@ -1038,10 +1066,7 @@ test "a treatment on a closing day is recorded, and uses a session with no date"
 test "treatments are recorded in the order given, and listed by date" with scenarios {
   with_tool(() => {
     days = ["2027-01-04", "2027-01-25", "2027-02-15", "2027-03-08"]
-    write_course(Course {
-      ..course_of([("laser", 4)]),
-      planned: days.map(day => visit("laser", day)),
-    })
+    write_course(Course { ..lasers(4), planned: days.map(day => visit("laser", day)) })
 
     missed = "--missed 2027-01-04 --missed 2027-01-25"
     attended = "--attended 2027-01-26=laser --attended 2027-01-05=laser"
@@ -1077,7 +1102,7 @@ test "a treatment can use a fixed visit that its run calls off, and not one that
     with scenarios {
   with_tool(() => {
     fixed = visit("laser", "2027-01-25")
-    write_course(Course { ..course_of([("laser", 1)]), planned: [fixed], fixed: Set.of([fixed]) })
+    write_course(Course { ..lasers(1), planned: [fixed], fixed: Set.of([fixed]) })
     record = "--today 2027-01-20 --attended 2027-01-20=laser"
     before = read_file("course")
     expect spacing("{record} --release 2027-01-25")
@@ -1109,7 +1134,7 @@ test "a fixed visit of a withdrawn kind has no session left, whatever its day" w
 
 test "a plan that can't be printed gives exit code 3, and is still saved" with scenarios {
   with_tool(() => {
-    write_file("course", samples.bride_json)
+    write_course(samples.bride())
     run = scenarios.start_command("studio course --today 2027-01-04")
     run.close_output()
     expect run.wait_for_exit(1m) == 3
