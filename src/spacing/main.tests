@@ -20,8 +20,13 @@ fn with_tool(scene: fn()) {
 
 fn spacing(options: Str) -> CommandResult { run_command("studio course {options}") }
 
-fn refusal(message: Str) -> CommandResult {
-  CommandResult { exit_code: 2, stderr: "spacing: {message}\n" }
+// Expects the run to be refused, with nothing printed or saved, and returns the reason.
+fn refusal_of(options: Str) -> Text {
+  before = read_file("course")
+  run = spacing(options)
+  expect run.exit_code == 2 and run.stdout == "" and read_file("course") == before
+  expect run.stderr.starts_with("spacing: ") and run.stderr.ends_with("\n")
+  run.stderr.trim_prefix("spacing: ").trim_suffix("\n")
 }
 
 test "a course is planned, saved and repaired" with scenarios {
@@ -104,14 +109,12 @@ test "a dry run prints the same plan, and saves nothing" with scenarios {
 test "a run that's refused leaves the course as it was" with scenarios {
   with_tool(() => {
     _ = spacing("--today 2027-01-04")
-    before = read_file("course")
-    expect spacing("--today 2027-01-26 --attended 2027-01-04")
-      == refusal("say whether the laser on 2027-01-25 was attended or missed")
-    expect spacing("--today 2027-01-04 --attended 2027-01-04 --missed 2027-01-04")
-      == refusal("no visit is planned on 2027-01-04")
-    expect spacing("--today 2027-01-04 --attended 2027-01-25")
-      == refusal("2027-01-25 is still to come, so nothing can have happened on it")
-    expect read_file("course") == before
+    expect refusal_of("--today 2027-01-26 --attended 2027-01-04")
+      == "say whether the laser on 2027-01-25 was attended or missed"
+    expect refusal_of("--today 2027-01-04 --attended 2027-01-04 --missed 2027-01-04")
+      == "no visit is planned on 2027-01-04"
+    expect refusal_of("--today 2027-01-04 --attended 2027-01-25")
+      == "2027-01-25 is still to come, so nothing can have happened on it"
   })
 }
 
@@ -150,31 +153,31 @@ test "a file that was typed, or saved by an earlier version, is read" with scena
 test "a missing file, a misspelled field and an unknown kind are refused" with scenarios {
   with_tool(() => {
     expect run_command("studio nobody --today 2027-01-04")
-      == refusal(`"nobody": no such file or folder`)
+      == CommandResult { exit_code: 2, stderr: "spacing: \"nobody\": no such file or folder\n" }
 
     write_file("course", `{"bought_on": "2027-01-04", "protect": ["2027-01-05"], "sessions": {}}`)
-    expect spacing("--today 2027-01-04")
-      == refusal("course: line 1: protect isn't allowed here. Did you mean protected?")
+    expect refusal_of("--today 2027-01-04")
+      == "course: line 1: protect isn't allowed here. Did you mean protected?"
 
     write_course(course_of([("lazer", 3)]))
-    expect spacing("--today 2027-01-04") == refusal("the studio has no treatment called lazer")
+    expect refusal_of("--today 2027-01-04") == "the studio has no treatment called lazer"
   })
 }
 
 test "a damaged studio, an overdrawn course and a mistyped option are refused" with scenarios {
   with_tool(() => {
-    expect spacing("--today 2027-01-04 --mised 2027-01-04").exit_code == 2
+    expect refusal_of("--today 2027-01-04 --mised 2027-01-04").contains("--mised")
 
     write_course(Course { ..lasers(3), used: [visit("peel", "2027-01-04")] })
-    expect spacing("--today 2027-01-04")
-      == refusal("more peel sessions are used or planned than were bought")
+    expect refusal_of("--today 2027-01-04")
+      == "more peel sessions are used or planned than were bought"
 
     write_file("studio", samples.studio_json.replace(`"to": "booster"`, `"to": "peel"`))
-    expect spacing("--today 2027-01-04") == refusal("the gap from laser to peel is given twice")
+    expect refusal_of("--today 2027-01-04") == "the gap from laser to peel is given twice"
 
     write_file("studio", samples.studio_json.replace(`"max_days": 45`, `"max_day": 45`))
-    expect spacing("--today 2027-01-04")
-      == refusal(`studio: "gaps[0]": line 4: max_day isn't allowed here. Did you mean max_days?`)
+    expect refusal_of("--today 2027-01-04")
+      == `studio: "gaps[0]": line 4: max_day isn't allowed here. Did you mean max_days?`
   })
 }
 
@@ -293,10 +296,8 @@ test "several kinds can be restarted at once" with scenarios {
 test "a kind that isn't in her package can't be restarted" with scenarios {
   with_tool(() => {
     write_course(overdue_lasers())
-    before = read_file("course")
-    expect spacing("{after_the_miss} --restart-kind laser --restart-kind peel")
-      == refusal("the package has no treatment called peel")
-    expect read_file("course") == before
+    expect refusal_of("{after_the_miss} --restart-kind laser --restart-kind peel")
+      == "the package has no treatment called peel"
   })
 }
 
@@ -391,8 +392,7 @@ test "no weekdays at all, or a negative notice, is refused" with scenarios {
     )
 
     write_file("course", contents)
-    expect spacing("--today 2027-01-04") == refusal(message)
-    expect read_file("course") == contents
+    expect refusal_of("--today 2027-01-04") == message
   })
 }
 
@@ -472,14 +472,14 @@ test "fixing a visit moves just that one, and releasing it moves none" with scen
 
 fn one_laser_used() -> Course { Course { ..lasers(3), used: [visit("laser", "2027-01-04")] } }
 
-fn out_of_reach(day: Str) -> CommandResult {
-  refusal("the laser fixed on {day} can't be kept: no plan leads up to it within the maximum gaps")
+fn out_of_reach(day: Str) -> Text {
+  "the laser fixed on {day} can't be kept: no plan leads up to it within the maximum gaps"
 }
 
 test "a fixed visit that's too far off to bridge needs a restart" with scenarios {
   with_tool(() => {
     write_course(one_laser_used())
-    expect spacing("--today 2027-01-05 --fix 2027-04-05=laser") == out_of_reach("2027-04-05")
+    expect refusal_of("--today 2027-01-05 --fix 2027-04-05=laser") == out_of_reach("2027-04-05")
     expect spacing("--today 2027-01-05 --fix 2027-04-05=laser --restart-kind laser").exit_code == 0
   })
 }
@@ -492,9 +492,7 @@ test "a visit is planned ahead of a fixed one, and a trip that spoils it is refu
     expect saved_course().planned == [visit("laser", "2027-02-17"), visit("laser", "2027-04-03")]
 
     write_course(Course { ..saved_course(), trips: [span("2027-02-15..2027-02-20")] })
-    before = read_file("course")
-    expect spacing("--today 2027-01-06") == out_of_reach("2027-04-03")
-    expect read_file("course") == before
+    expect refusal_of("--today 2027-01-06") == out_of_reach("2027-04-03")
 
     released = spacing("--today 2027-01-06 --release 2027-04-03")
     expect released.exit_code == 0 and released.stdout.count("moved from") == 2
@@ -521,10 +519,7 @@ test "a visit that can't be fixed or released leaves the course as it was" with 
 
     write_course(samples.bride())
     if each(false, true) { _ = spacing("--today 2027-01-04") }
-    before = read_file("course")
-    refused = spacing("--today 2027-01-04 {options}")
-    expect refused.exit_code == 2 and refused.stdout == "" and refused.stderr.contains(named)
-    expect read_file("course") == before
+    expect refusal_of("--today 2027-01-04 {options}").contains(named)
   })
 }
 
@@ -532,11 +527,11 @@ test "a run records misses, then releases, then fixes" with scenarios {
   with_tool(() => {
     write_course(samples.bride())
     _ = spacing("--today 2027-01-04 --fix 2027-01-14=laser")
-    expect spacing("--today 2027-01-04 --release 2027-01-14 --missed 2027-01-14")
-      == refusal("no visit is fixed on 2027-01-14")
-    expect spacing("--today 2027-01-04 --fix 2027-01-14=laser --missed 2027-01-14").stderr
-      .ends_with("can't be kept: a visit was missed or called off that day\n")
-    expect spacing("--today 2027-01-04 --fix 2027-01-14=peel").exit_code == 2
+    expect refusal_of("--today 2027-01-04 --release 2027-01-14 --missed 2027-01-14")
+      == "no visit is fixed on 2027-01-14"
+    expect refusal_of("--today 2027-01-04 --fix 2027-01-14=laser --missed 2027-01-14")
+      .ends_with("can't be kept: a visit was missed or called off that day")
+    expect refusal_of("--today 2027-01-04 --fix 2027-01-14=peel").contains("it's too close")
 
     expect spacing("--today 2027-01-04 --fix 2027-01-14=peel --release 2027-01-14").exit_code == 0
     expect saved_course().fixed.keys() == [visit("peel", "2027-01-14")]
@@ -725,10 +720,7 @@ test "an exchange that's refused says why, and saves nothing" with scenarios {
       planned: [visit("laser", "2027-01-25")],
     })
 
-    before = read_file("course")
-    refused = spacing("--today 2027-01-25 {options}")
-    expect refused.exit_code == 2 and refused.stdout == "" and refused.stderr.contains(reason)
-    expect read_file("course") == before
+    expect refusal_of("--today 2027-01-25 {options}").contains(reason)
   })
 }
 
@@ -750,9 +742,7 @@ test "a session that has to lead up to a fixed visit can't be exchanged" with sc
   with_tool(() => {
     write_course(one_laser_used())
     _ = spacing("--today 2027-01-05 --fix 2027-04-03=laser")
-    before = read_file("course")
-    expect spacing("--today 2027-01-05 --exchange laser=facial") == out_of_reach("2027-04-03")
-    expect read_file("course") == before
+    expect refusal_of("--today 2027-01-05 --exchange laser=facial") == out_of_reach("2027-04-03")
   })
 }
 
@@ -830,7 +820,7 @@ test "a laser that she had is recorded, though a run has moved it" with scenario
     expect not run.stdout.contains("moved")
     expect saved_course().used == before[..1] and saved_course().planned == before[1..]
 
-    expect spacing(record) == refusal("she already has a used visit on 2027-01-04")
+    expect refusal_of(record) == "she already has a used visit on 2027-01-04"
   })
 }
 
@@ -866,10 +856,8 @@ test "a visit that can't be recorded is refused with the reason, and saves nothi
     )
 
     _ = spacing("--today 2027-01-04")
-    before = read_file("course")
-    refused = spacing("--today 2027-01-05 --attended {attended} --missed 2027-01-04")
-    expect refused.exit_code == 2 and refused.stdout == "" and refused.stderr.contains(reason)
-    expect read_file("course") == before
+    expect refusal_of("--today 2027-01-05 --attended {attended} --missed 2027-01-04")
+      .contains(reason)
   })
 }
 
@@ -928,8 +916,8 @@ test "a treatment is recorded after other attendance, and before restarts and ex
   with_tool(() => {
     write_course(lasers(4))
     _ = spacing("--today 2027-01-04")
-    expect spacing("--today 2027-01-04 --attended 2027-01-04=peel --attended 2027-01-04")
-      == refusal("she already has a used visit on 2027-01-04")
+    expect refusal_of("--today 2027-01-04 --attended 2027-01-04=peel --attended 2027-01-04")
+      == "she already has a used visit on 2027-01-04"
 
     write_course(Course { ..saved_course(), trips: [span("2027-01-20..2027-03-01")] })
     attended = "--attended 2027-01-10=laser --attended 2027-01-04"
@@ -948,11 +936,8 @@ test "a treatment is recorded after other attendance, and before restarts and ex
 test "a treatment that's too close to a fixed visit needs that one released" with scenarios {
   with_tool(() => {
     _ = spacing("--today 2027-01-04 --fix 2027-01-25=laser")
-    before = read_file("course")
     late = "--today 2027-01-05 --attended 2027-01-05=laser --missed 2027-01-04"
-    expect spacing(late).stderr
-      .contains("the laser fixed on 2027-01-25 can't be kept: it's too close")
-    expect read_file("course") == before
+    expect refusal_of(late).contains("the laser fixed on 2027-01-25 can't be kept: it's too close")
     expect spacing("{late} --release 2027-01-25").exit_code == 0
   })
 }
@@ -969,10 +954,8 @@ test "a big day that isn't after the purchase is refused, and her visits stay" w
     expect plan_the_bride().size == 14
     big_day = each("2026-05-01", "2027-01-04")
     write_course(Course { ..saved_course(), big_day: date(big_day) })
-    before = read_file("course")
-    expect spacing("--today 2027-01-04")
-      == refusal("the big day, {big_day}, has to be after the day of purchase, 2027-01-04")
-    expect read_file("course") == before
+    expect refusal_of("--today 2027-01-04")
+      == "the big day, {big_day}, has to be after the day of purchase, 2027-01-04"
   })
 }
 
@@ -1018,9 +1001,8 @@ test "a withdrawn kind is refused while she has any of it, used or not" with sce
     if each(false, true) { course.used.push(visit("laser", "2027-01-04")) }
     write_course(course)
     write_studio_without(samples.seoul_studio(), "laser")
-    expect spacing("--today 2027-01-05 --exchange laser=facial")
-      == refusal("the studio has no treatment called laser")
-    expect saved_course() == course
+    expect refusal_of("--today 2027-01-05 --exchange laser=facial")
+      == "the studio has no treatment called laser"
   })
 }
 
@@ -1091,10 +1073,8 @@ test "treatments are recorded in the order given, and listed by date" with scena
 test "a treatment doesn't settle the visit of another kind that day" with scenarios {
   with_tool(() => {
     _ = plan_the_bride()
-    before = read_file("course")
-    expect spacing("--today 2027-01-05 --attended 2027-01-04=facial")
-      == refusal("say whether the laser on 2027-01-04 was attended or missed")
-    expect read_file("course") == before
+    expect refusal_of("--today 2027-01-05 --attended 2027-01-04=facial")
+      == "say whether the laser on 2027-01-04 was attended or missed"
   })
 }
 
@@ -1104,10 +1084,8 @@ test "a treatment can use a fixed visit that its run calls off, and not one that
     fixed = visit("laser", "2027-01-25")
     write_course(Course { ..lasers(1), planned: [fixed], fixed: Set.of([fixed]) })
     record = "--today 2027-01-20 --attended 2027-01-20=laser"
-    before = read_file("course")
-    expect spacing("{record} --release 2027-01-25")
-      == refusal("every unused laser is fixed, so call one off to record this one")
-    expect read_file("course") == before
+    expect refusal_of("{record} --release 2027-01-25")
+      == "every unused laser is fixed, so call one off to record this one"
 
     run = spacing("{record} --missed 2027-01-25")
     expect run.exit_code == 0
@@ -1123,12 +1101,10 @@ test "a fixed visit of a withdrawn kind has no session left, whatever its day" w
     write_course(course_of([("laser", 0), ("facial", 1)]))
     fix = "--today 2027-01-04 --fix 2027-01-10=laser"
     not_kept = "the laser fixed on 2027-01-10 can't be kept"
-    before = read_file("course")
-    expect spacing(fix) == refusal("{not_kept}: the studio is closed that day")
+    expect refusal_of(fix) == "{not_kept}: the studio is closed that day"
 
     write_studio_without(samples.seoul_studio(), "laser")
-    expect spacing(fix) == refusal("{not_kept}: no session of that kind is left for it")
-    expect read_file("course") == before
+    expect refusal_of(fix) == "{not_kept}: no session of that kind is left for it"
   })
 }
 
