@@ -1,12 +1,10 @@
 #!/usr/bin/env python3
 # Runs the built program through a year of missed and attended visits, on a package far larger than
 # a real one, and checks every saved plan without any of the program's code.
-import json
-import os
 import random
-import subprocess
-import tempfile
 from datetime import date, timedelta
+
+from desk import saved_course, saved_visits, spacing, write_course, write_studio
 
 rng = random.Random(1)
 kinds = [f"kind{number}" for number in range(6)]
@@ -18,40 +16,22 @@ trip = (date(2027, 6, 1), date(2027, 6, 20))
 bought = 10
 attended, missed = [], []  # What really happened, which the saved course has to match.
 
-scratch = tempfile.TemporaryDirectory()
-os.chdir(scratch.name)
-
-with open("studio.json", "w") as file:
-    listed = [{"from": a, "to": b, "min_days": low, "max_days": high} for (a, b), (low, high) in gaps.items()]
-    json.dump({"recovery_days": recovery, "gaps": listed, "closed_weekdays": ["sunday"], "validity_days": 365}, file)
-with open("course.json", "w") as file:
-    json.dump({
-        "bought_on": str(start),
-        "sessions": {kind: bought for kind in kinds},
-        "trips": [f"{trip[0]}..{trip[1]}"],
-        "protected": [str(protected)],
-        "big_day": str(big_day),
-    }, file)
-
-
-def spacing(*options, **environment):
-    return subprocess.run(
-        [os.environ["PROGRAM"], "studio.json", "course.json", *map(str, options)],
-        capture_output=True, text=True, timeout=120, env={**os.environ, **environment})
-
-
-def visits(course, field):
-    return [(date.fromisoformat(visit["date"]), visit["kind"]) for visit in course[field]]
+write_studio(recovery_days=recovery, gaps=gaps, closed_weekdays=["sunday"], validity_days=365)
+write_course(
+    bought_on=start,
+    sessions=dict.fromkeys(kinds, bought),
+    trips=[f"{trip[0]}..{trip[1]}"],
+    protected=[protected],
+    big_day=big_day,
+)
 
 
 def run_and_check(today, *options):
     result = spacing("--today", today, *options)
-    with open("course.json") as file:
-        course = json.load(file)
-    used, planned = visits(course, "used"), visits(course, "planned")
+    used, planned = saved_visits("used"), saved_visits("planned")
     everything = used + planned
     assert result.returncode == (0 if len(everything) == bought * len(kinds) else 1), result.stderr
-    assert used == attended and course["missed"] == [str(day) for day in missed]
+    assert used == attended and saved_course()["missed"] == [str(day) for day in missed]
     assert all(day >= today and day not in missed for day, _ in planned)
 
     for at, (day, kind) in enumerate(everything):
@@ -85,7 +65,6 @@ while planned:
 assert len(used) == bought * len(kinds) and len(missed) == 8
 
 # Without --today it goes by the clock, for which a package from long ago has expired.
-with open("course.json", "w") as file:
-    json.dump({"bought_on": "2001-01-01", "sessions": {kinds[0]: 2}}, file)
+write_course(bought_on="2001-01-01", sessions={kinds[0]: 2})
 result = spacing(TZ="KST-9")
 assert result.returncode == 1 and "Unplaced: kind0 1 to 2 of 2." in result.stdout, result

@@ -2,23 +2,13 @@
 # Has the built program plan packages of far more kinds than will fit, and then record a treatment
 # that wasn't planned. It checks, without any of the program's code, that every saved plan keeps its
 # gaps, and that no session could simply be added and no old date given back.
-import json
-import os
 import random
-import subprocess
-import tempfile
 from datetime import date, timedelta
+
+from desk import saved_visits, spacing, write_course, write_studio
 
 kinds = [f"kind{number}" for number in range(14)]
 days = [date(2027, 1, 4) + timedelta(number) for number in range(180)]
-
-scratch = tempfile.TemporaryDirectory()
-os.chdir(scratch.name)
-
-
-def saved(field):
-    with open("course.json") as file:
-        return [(date.fromisoformat(visit["date"]), visit["kind"]) for visit in json.load(file).get(field, [])]
 
 
 def keeps_gaps(gaps, visits):
@@ -34,14 +24,12 @@ def keeps_gaps(gaps, visits):
 
 
 def run_and_check(gaps, bought, *options):
-    before = saved("planned")
-    result = subprocess.run(
-        [os.environ["PROGRAM"], "studio.json", "course.json", "--today", str(days[0]), *options],
-        capture_output=True, text=True, timeout=120)
+    before = saved_visits("planned")
+    result = spacing("--today", days[0], *options)
     assert result.returncode == 1 and "not every order" in result.stdout, result
 
-    planned = saved("planned")
-    visits = saved("used") + planned
+    planned = saved_visits("planned")
+    visits = saved_visits("used") + planned
     assert keeps_gaps(gaps, visits)
     for kind in kinds:
         if sum(other == kind for _, other in visits) < bought[kind]:
@@ -58,13 +46,10 @@ for seed in [84, 179, 195, 230, 487]:
     gaps = {(a, b): (rng.randint(1, 14), rng.choice([None] * 9 + [21])) for a in kinds for b in kinds}
     gaps.update({(kind, kind): (rng.randint(14, 28), rng.choice([None, 35])) for kind in kinds})
     bought = {kind: rng.randint(2, 8) for kind in kinds}
-    with open("studio.json", "w") as file:
-        listed = [{"from": a, "to": b, "min_days": low, "max_days": high} for (a, b), (low, high) in gaps.items()]
-        json.dump({"recovery_days": dict.fromkeys(kinds, 0), "gaps": listed, "validity_days": len(days)}, file)
-    with open("course.json", "w") as file:
-        json.dump({"bought_on": str(days[0]), "sessions": bought}, file)
+    write_studio(recovery_days=dict.fromkeys(kinds, 0), gaps=gaps, validity_days=len(days))
+    write_course(bought_on=days[0], sessions=bought)
 
     run_and_check(gaps, bought)
-    had = next(kind for kind in kinds if (days[0], kind) not in saved("planned"))
+    had = next(kind for kind in kinds if (days[0], kind) not in saved_visits("planned"))
     run_and_check(gaps, bought, "--attended", f"{days[0]}={had}")
-    assert saved("used") == [(days[0], had)]
+    assert saved_visits("used") == [(days[0], had)]
