@@ -1,5 +1,5 @@
-// A course as the search sees it: kinds are positions in a list, and days count from the first one
-// that can be booked.
+// A course as the search sees it. Each kind is a series, each visit is a slot, and days count from
+// the first one that can be booked.
 
 import time { Date, days_between }
 import ./course { Course, Visit, count_of }
@@ -17,11 +17,16 @@ pub data Series {
   // The days of the old plan's visits that are still free, and of the fixed ones, in order.
   booked: List<Int>,
   // How this kind may follow each series.
-  after: List<Spacing>,
+  after: List<GapRule>,
 }
 
-pub data Spacing {
+// The position of a series in the board's list.
+pub type SeriesId = Size
+
+// The days that there may be from a visit of one series to a later one of another, or of the same.
+pub data GapRule {
   min: Int,
+  // It binds only the nearest pair: two visits with none of either series between them.
   max: Int?,
   // The last day that a maximum gap from a used visit allows. It lapses with the first planned
   // visit of either kind.
@@ -29,10 +34,10 @@ pub data Spacing {
 }
 
 // A visit, by its day and its series.
-pub data Slot { day: Int, series: Size }
+pub data Slot { day: Int, series_id: SeriesId }
 
 // No plan may place fewer sessions of this series. It's for asking whether that many could fit.
-pub data Quota { series: Size, least: Size }
+pub data Quota { series_id: SeriesId, least: Size }
 
 pub data Board {
   start: Date,
@@ -53,7 +58,7 @@ pub fn Board.new(studio: Studio, course: Course, today: Date) -> Board {
   days = days_worth_trying(studio, course, kinds, start, today)
   fixed = course.fixed.map(visit => Slot {
     day: days_between(start, visit.date),
-    series: kinds.find(visit.kind) else panic("it was bought"),
+    series_id: kinds.find(visit.kind) else panic("it was bought"),
   })
 
   booked = course.planned.filter(visit => not course.fixed.has(visit)) + course.fixed.keys()
@@ -61,20 +66,20 @@ pub fn Board.new(studio: Studio, course: Course, today: Date) -> Board {
     start,
     days,
     series: [],
-    fixed: fixed.sorted_by(visit => visit.day),
+    fixed: fixed.sorted_by(slot => slot.day),
     session_worth: booked.size + 1,
   }
 
   for kind in kinds {
     next_free = next_free_days(board, studio, course, kind, today)
-    old_days =
+    booked_days =
       booked.filter(visit => visit.kind == kind).map(visit => days_between(start, visit.date))
     board.series.push(Series {
       kind,
       left: min(course.bought(kind) - count_of(course.used, kind), days),
       next_free,
-      booked: old_days.filter(day => 0 <= day < days and next_free[day] == day).sorted(),
-      after: kinds.map(earlier => spacing(studio, course, start, earlier, kind)),
+      booked: booked_days.filter(day => 0 <= day < days and next_free[day] == day).sorted(),
+      after: kinds.map(earlier => gap_rule(studio, course, start, earlier, kind)),
     })
   }
 
@@ -85,42 +90,46 @@ pub fn Board.date_of(self, day: Int) -> Date {
   @start.plus_days(day) else panic("a board ends within the calendar")
 }
 
-// The booked days of every series, in order.
-pub fn Board.old_visits(self) -> List<Slot> {
-  var visits = List<Slot>()
-  for index, series in @series {
-    visits.extend(series.booked.map(day => Slot { day, series: index }))
+// The slots that a plan scores for keeping, in order. They're the old plan's that are still free,
+// and the fixed ones, even if those were never planned.
+pub fn Board.booked_slots(self) -> List<Slot> {
+  var slots = List<Slot>()
+  for series_id, series in @series {
+    slots.extend(series.booked.map(day => Slot { day, series_id }))
   }
 
-  visits.sorted_by(visit => visit.day)
+  slots.sorted_by(slot => slot.day)
 }
 
-pub fn Board.is_booked(self, visit: Slot) -> Bool { @series[visit.series].booked.has(visit.day) }
+pub fn Board.is_booked(self, slot: Slot) -> Bool { @series[slot.series_id].booked.has(slot.day) }
 
-pub fn Board.score(self, visits: [Slot]) -> Int {
-  visits.size * @session_worth + visits.count(visit => @is_booked(visit))
+pub fn Board.score(self, slots: [Slot]) -> Int {
+  slots.size * @session_worth + slots.count(slot => @is_booked(slot))
 }
 
 // Whether a maximum gap is running from any used visit.
 pub fn Board.has_a_wait_running(self) -> Bool {
-  @series.any(series => series.after.any(spacing => spacing.due is not none))
+  @series.any(series => series.after.any(rule => rule.due is not none))
 }
 
 // The board for finding any plan at all, without the old plan or the sessions that are of no help.
 // A visit can only help to keep a fixed one by shortening or ending a wait that has a maximum.
 pub fn Board.bare(self) -> Board {
   var bare = copy self
-  for index, series in @series {
-    fixed_days = @fixed.filter(visit => visit.series == index).map(visit => visit.day)
+  for series_id, series in @series {
+    fixed_days = @fixed.filter(slot => slot.series_id == series_id).map(slot => slot.day)
     may_help = if fixed_days.is_empty() {
-      any at, other in @series { at != index and other.after[index].due is not none }
+      any at, other in @series { at != series_id and other.after[series_id].due is not none }
     } else {
-      series.after.any(spacing => spacing.max is not none)
-        or @series.any(other => other.after[index].max is not none)
+      series.after.any(rule => rule.max is not none)
+        or @series.any(other => other.after[series_id].max is not none)
     }
 
-    if not may_help and @quota?.series != index { bare.series[index].left = fixed_days.size }
-    bare.series[index].booked = fixed_days
+    if not may_help and @quota?.series_id != series_id {
+      bare.series[series_id].left = fixed_days.size
+    }
+
+    bare.series[series_id].booked = fixed_days
   }
 
   bare
@@ -202,12 +211,12 @@ fn next_free_days(
   next_free
 }
 
-fn spacing(studio: Studio, course: Course, start: Date, from: Str, to: Str) -> Spacing {
+fn gap_rule(studio: Studio, course: Course, start: Date, from: Str, to: Str) -> GapRule {
   max_gap = studio.max_gap(from, to)
   var due: Int? = none
   if max_gap is some(days) and course.waiting_since(from, to) is some(date) {
     due = days_between(start, date) + days
   }
 
-  Spacing { min: studio.min_gap(from, to), max: max_gap, due }
+  GapRule { min: studio.min_gap(from, to), max: max_gap, due }
 }

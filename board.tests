@@ -17,7 +17,7 @@ test "a used visit sets the first day and the last for what follows it" {
   board = Board.new(seoul_studio(), course, today)
   expect board.series[0].left == 3
   expect board.series.map(series => series.free_from(0)) == [20, 13]
-  expect board.series[0].after[0] == Spacing { min: 21, max: 45, due: 44 }
+  expect board.series[0].after[0] == GapRule { min: 21, max: 45, due: 44 }
 
   course.restarted_on = today
   expect Board.new(seoul_studio(), course, today).series[0].after[0].due is none

@@ -9,10 +9,10 @@ const facial = 2
 fn package() -> Course { course_of([("laser", 4), ("peel", 4), ("facial", 6)]) }
 
 // The dates for this order from 4 January on, as month and day.
-fn dates_for(order: [Size], course: Course, studio: Studio = seoul_studio()) -> Text? {
+fn dates_for(order: [SeriesId], course: Course, studio: Studio = seoul_studio()) -> Text? {
   board = Board.new(studio, course, date("2027-01-04"))
   var draft = Draft.new(board)
-  for series in order { draft = try draft.followed_by(board, series) }
+  for series_id in order { draft = try draft.followed_by(board, series_id) }
   draft.steps.map(step => "{board.date_of(step.day)}".replace("2027-", "")).join(" ")
 }
 

@@ -5,20 +5,19 @@
 
 import ./board { Board, Slot }
 
-// The visits have to be a sound plan, in order.
-pub fn improve(board: Board, edit visits: List<Slot>) {
+// The slots have to be a sound plan, in order.
+pub fn improve(board: Board, edit slots: List<Slot>) {
   // Any change can make room for another. Old dates go first, since a new one could block them.
-  while restore_old_dates(board, edit visits) or add_sessions(board, edit visits) {}
+  while restore_old_dates(board, edit slots) or add_sessions(board, edit slots) {}
 }
 
 // Returns whether it gave any back.
-fn restore_old_dates(board: Board, edit visits: List<Slot>) -> Bool {
+fn restore_old_dates(board: Board, edit slots: List<Slot>) -> Bool {
   var has_changed = false
-  for old_visit in board.old_visits() {
-    if visits.has(old_visit) { continue }
-    visits = with_added(board, visits, old_visit)
-      else with_moved_back(board, visits, old_visit)
-      else continue
+  for booked in board.booked_slots() {
+    if slots.has(booked) { continue }
+    slots =
+      with_added(board, slots, booked) else with_moved_back(board, slots, booked) else continue
     has_changed = true
   }
 
@@ -26,56 +25,57 @@ fn restore_old_dates(board: Board, edit visits: List<Slot>) -> Bool {
 }
 
 // Returns whether it added any.
-fn add_sessions(board: Board, edit visits: List<Slot>) -> Bool {
-  placed = visits.size
+fn add_sessions(board: Board, edit slots: List<Slot>) -> Bool {
+  placed = slots.size
   for day in 0..board.days {
-    for series in 0..board.series.size {
-      visits = with_added(board, visits, Slot { day, series }) else continue
+    for series_id in 0..board.series.size {
+      slots = with_added(board, slots, Slot { day, series_id }) else continue
     }
   }
 
-  visits.size > placed
+  slots.size > placed
 }
 
 // A fixed visit counts as booked, so it's never the one that goes back.
-fn with_moved_back(board: Board, visits: [Slot], old_visit: Slot) -> List<Slot>? {
-  for at, moved in visits {
-    if moved.series != old_visit.series or board.is_booked(moved) { continue }
-    if with_added(board, visits[..at] + visits[at + 1..], old_visit) is some(plan) { return plan }
+fn with_moved_back(board: Board, slots: [Slot], booked: Slot) -> List<Slot>? {
+  for at, moved in slots {
+    if moved.series_id != booked.series_id or board.is_booked(moved) { continue }
+    if with_added(board, slots[..at] + slots[at + 1..], booked) is some(plan) { return plan }
   }
 
   none
 }
 
 // Returns none unless that makes a sound plan.
-fn with_added(board: Board, visits: [Slot], visit: Slot) -> List<Slot>? {
-  series = board.series[visit.series]
-  if series.free_from(visit.day) != visit.day { return none }
-  if visits.count(other => other.series == visit.series) == series.left { return none }
+fn with_added(board: Board, slots: [Slot], slot: Slot) -> List<Slot>? {
+  series = board.series[slot.series_id]
+  if series.free_from(slot.day) != slot.day { return none }
+  if slots.count(other => other.series_id == slot.series_id) == series.left { return none }
 
-  at = visits.partition_point(other => other.day < visit.day)
-  plan = visits[..at] + [visit] + visits[at..]
+  at = slots.partition_point(other => other.day < slot.day)
+  plan = slots[..at] + [slot] + slots[at..]
   if keeps_gaps(board, plan) { plan } else { none }
 }
 
 // The minimum gaps after used visits are left to the board's free days.
-fn keeps_gaps(board: Board, visits: [Slot]) -> Bool {
+fn keeps_gaps(board: Board, slots: [Slot]) -> Bool {
   var last_days = List<Int?>.filled(board.series.size, none)
-  for visit in visits {
-    own_last = last_days[visit.series]
-    for other, spacing in board.series[visit.series].after {
+  for slot in slots {
+    own_last = last_days[slot.series_id]
+    for other, rule in board.series[slot.series_id].after {
       if last_days[other] is some(last) {
-        days = visit.day - last
-        if days < spacing.min { return false }
-        if spacing.max is some(most) and days > most and last >= (own_last else last) {
-          return false
-        }
-      } else if own_last is none and spacing.due is some(due) and visit.day > due {
+        days = slot.day - last
+        if days < rule.min { return false }
+
+        // A maximum binds only the nearest pair, so any later visit of this series ended the wait.
+        is_nearest_pair = last >= (own_last else last)
+        if rule.max is some(most) and days > most and is_nearest_pair { return false }
+      } else if own_last is none and rule.due is some(due) and slot.day > due {
         return false
       }
     }
 
-    last_days[visit.series] = visit.day
+    last_days[slot.series_id] = slot.day
   }
 
   true

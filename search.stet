@@ -1,9 +1,10 @@
 // Chooses the order of the visits, by a beam search that adds one visit at a time.
 //
 // Trying every order would take too long, so each pass keeps a limited number of drafts. Passes get
-// wider until nothing that was set aside could beat the best plan, or the effort is spent.
+// wider until nothing that was set aside could beat the best plan, or the effort is spent. If a
+// better plan still hasn't been ruled out, polish.stet then improves this one a visit at a time.
 
-import ./board { Board, Slot }
+import ./board { Board, SeriesId, Slot }
 import ./draft { Draft }
 import ./outlook { Outlook }
 import ./polish
@@ -16,8 +17,11 @@ const first_width = 32
 const effort_for_each_draft = 1_000_000
 const widening = 4
 
+// Making a draft takes some work however few series there are. That's counted as this many more.
+const overhead_in_series = 8
+
 // No plan scores more than `ceiling`, so this one is known to be the best if it scores that.
-pub data Found { visits: List<Slot>, score: Int, ceiling: Int }
+pub data Found { slots: List<Slot>, score: Int, ceiling: Int }
 
 // No plan places more sessions than this.
 pub fn Found.most_sessions(self, board: Board) -> Int { @ceiling / board.session_worth }
@@ -57,9 +61,9 @@ pub fn best_order(board: Board, effort: Int) -> Found? {
 
   var search = Search.new(board, start, takes_any: false)
   ceiling = search.widen(board, effort)
-  var visits = search.best.visits()
-  if search.best_score < ceiling { polish.improve(board, edit visits) }
-  Found { score: board.score(visits), visits, ceiling }
+  var slots = search.best.slots()
+  if search.best_score < ceiling { polish.improve(board, edit slots) }
+  Found { score: board.score(slots), slots, ceiling }
 }
 
 // Looks for any plan at all, which takes far less work than finding the best or ruling one out.
@@ -68,30 +72,33 @@ pub fn any_order(board: Board, effort: Int) -> Attempt {
   var search = Search.new(bare, Draft.new(bare), takes_any: true)
   ceiling = search.widen(bare, effort)
   if search.best.is_a_plan(bare) { return :found(search.best) }
+
+  // An empty draft wasn't a plan, so any plan has a visit, and would score more than 0.
   if ceiling == 0 { :impossible } else { :cut_short }
 }
 
-// The old visits that still keep the rules. The search starts from them, so that however little
+// The booked slots that still keep the rules. The search starts from them, so that however little
 // effort there is, a sound plan is only ever changed for a better one.
 fn what_stands(board: Board) -> Draft {
   var draft = Draft.new(board)
-  for visit in board.old_visits() {
-    Slot { day, series } = visit
-    longer = draft.followed_by(board, series, day) else continue
-    needed = longer.count_of(series) + longer.owed(board, series)
-    if needed <= board.series[series].left { draft = longer }
+  for slot in board.booked_slots() {
+    Slot { day, series_id } = slot
+    longer = draft.followed_by(board, series_id, day) else continue
+    needed = longer.count_of(series_id) + longer.owed(board, series_id)
+    if needed <= board.series[series_id].left { draft = longer }
   }
 
   draft
 }
 
 fn Search.new(board: Board, take start: Draft, takes_any: Bool) -> Search {
-  outlooks = List.filled_by(board.series.size, series => Outlook.new(board, series))
-  best_score = board.score(start.visits())
+  outlooks = List.filled_by(board.series.size, series_id => Outlook.new(board, series_id))
+  best_score = board.score(start.slots())
   Search { outlooks, takes_any, best: start, best_score }
 }
 
-// Makes wider and wider passes, and returns the most that any plan could score.
+// Makes wider and wider passes, and returns the most that any plan could score. That's 0 once it's
+// certain that there's no plan.
 fn Search.widen(edit self, board: Board, effort: Int) -> Int {
   root = @assess(board, Draft.new(board), 0, board.series.map(series => series.left)) else return 0
   var ceiling = root.ceiling, width = (effort / effort_for_each_draft).clamp(1, first_width)
@@ -105,17 +112,19 @@ fn Search.widen(edit self, board: Board, effort: Int) -> Int {
   ceiling
 }
 
-// Returns the highest ceiling among the drafts that it had no room for.
+// Returns the most that the drafts which it didn't follow up could score.
 fn Search.pass(edit self, board: Board, root: Candidate, width: Int) -> Int {
   to_beat = @best_score
   var layer: List<Candidate> = [root], set_aside = 0
   while not layer.is_empty() {
     var next = List<Candidate>()
     for parent in layer {
-      for (series, pinned_to) in next_visits(board, parent) {
-        child = @extend(board, parent, series, pinned_to) else continue
+      for (series_id, pinned_to) in next_choices(board, parent) {
+        child = @extend(board, parent, series_id, pinned_to) else continue
         if child.draft.is_a_plan(board) {
           @consider(child)
+
+          // Stopping here leaves other drafts untried, so nothing has been ruled out.
           if @takes_any { return root.ceiling }
         }
 
@@ -137,40 +146,43 @@ fn Search.pass(edit self, board: Board, root: Candidate, width: Int) -> Int {
   set_aside
 }
 
-// Each series may go on with one of the old plan's days, or with whichever day suits.
-fn next_visits(board: Board, parent: Candidate) -> List<(Size, Int?)> {
-  var visits = List<(Size, Int?)>()
-  for series, left in parent.left {
+// Each series may go on with one of its booked days, or with whichever day suits.
+fn next_choices(board: Board, parent: Candidate) -> List<(SeriesId, Int?)> {
+  var choices = List<(SeriesId, Int?)>()
+  for series_id, left in parent.left {
     if left == 0 { continue }
-    for day in board.series[series].booked {
-      if day >= parent.ready[series] { visits.push((series, day)) }
+    for day in board.series[series_id].booked {
+      if day >= parent.ready[series_id] { choices.push((series_id, day)) }
     }
 
-    visits.push((series, none))
+    choices.push((series_id, none))
   }
 
-  visits
+  choices
 }
 
 fn Search.extend(
   edit self,
   board: Board,
   parent: Candidate,
-  series: Size,
+  series_id: SeriesId,
   pinned_to: Int?,
 ) -> Candidate? {
-  @work += parent.draft.steps.size + (board.series.size + 8).pow(2)
+  // A rough measure of time, so that an effort lasts about as long whatever the package. The
+  // draft's steps are copied, and assessing it looks at every pair of series.
+  @work += parent.draft.steps.size + (board.series.size + overhead_in_series).pow(2)
 
   // A visit that's too early to lead up to a fixed one would be pulled later in the end. If that
   // were left until then, its draft would look better than it is, and crowd out those that work.
   var not_before = 0
   if not parent.draft.is_a_plan(board) {
-    not_before = try @outlooks[series].first_in_time(parent.left[series], parent.ready[series])
+    not_before =
+      try @outlooks[series_id].first_in_time(parent.left[series_id], parent.ready[series_id])
   }
 
-  draft = try parent.draft.followed_by(board, series, pinned_to, not_before)
+  draft = try parent.draft.followed_by(board, series_id, pinned_to, not_before)
   var left = parent.left
-  left[series] -= 1
+  left[series_id] -= 1
   @assess(board, draft, parent.score + board.session_worth + Int(pinned_to is not none), left)
 }
 
@@ -197,21 +209,22 @@ fn Search.assess(
 ) -> Candidate? {
   var ready = List.filled(left.size, 0), ceiling = score, finish = 0
   is_a_plan = draft.is_a_plan(board)
-  for series in 0..left.size {
+  for series_id in 0..left.size {
     var best = 0
 
     // Only its own maximum can end a series for good. One from another kind can be started afresh.
-    if left[series] > 0
-        and draft.earliest(board, series) is some(first)
-        and draft.latest_after(board, series, series, first) is some(last) {
-      ready[series] = first
-      best = @outlooks[series].best(left[series], first, last)
-      finish = max(finish, first + (left[series] - 1) * board.series[series].after[series].min)
+    if left[series_id] > 0
+        and draft.earliest(board, series_id) is some(first)
+        and draft.latest_after(board, series_id, series_id, first) is some(last) {
+      ready[series_id] = first
+      best = @outlooks[series_id].best(left[series_id], first, last)
+      own_rule = board.series[series_id].after[series_id]
+      finish = max(finish, first + (left[series_id] - 1) * own_rule.min)
     } else {
-      left[series] = 0
+      left[series_id] = 0
     }
 
-    if not is_a_plan and best < draft.owed(board, series) * board.session_worth { return none }
+    if not is_a_plan and best < draft.owed(board, series_id) * board.session_worth { return none }
     ceiling += best
   }
 

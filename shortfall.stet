@@ -2,7 +2,7 @@
 
 pub module
 
-import ./board { Board, Quota, Series }
+import ./board { Board, Quota, Series, SeriesId }
 import ./course { Course, Visit, count_of }
 import ./outlook { Outlook }
 import ./search
@@ -71,33 +71,33 @@ pub spec fn adds_up(course: Course, unplaced: Map<Kind, Shortfall>) -> Bool {
 }
 
 fn reason_for(board: Board, course: Course, kind: Str, is_fullest: Bool, effort: Int) -> Reason {
-  index = board.series.find_where(series => series.kind == kind) else panic("it was bought")
-  series = board.series[index]
+  series_id = board.series.find_where(series => series.kind == kind) else panic("it was bought")
+  series = board.series[series_id]
   first = series.free_from(0) else return :no_time
   for other, earlier in board.series {
     // Another visit of the earlier kind would start the wait afresh.
-    is_final = other == index or earlier.left == 0
+    is_final = other == series_id or earlier.left == 0
     if is_final and series.after[other].due is some(due) and due < first {
       return :overdue(start_of_wait(course, earlier.kind, kind))
     }
   }
 
   if not board.fixed.is_empty() {
-    return reason_around_fixed(board, course, index, is_fullest, effort / board.series.size)
+    return reason_around_fixed(board, course, series_id, is_fullest, effort / board.series.size)
   }
 
-  outlook = Outlook.new(board, index)
+  outlook = Outlook.new(board, series_id)
   planned = count_of(course.planned, kind)
   if planned == room_by(board, series, outlook, none) { return :no_time }
-  if planned == room_by(board, series, outlook, series.after[index].due) {
+  if planned == room_by(board, series, outlook, series.after[series_id].due) {
     return :held_back(start_of_wait(course, kind, kind))
   }
 
   if not is_fullest { return :not_found }
 
   // With no other kind in the plan, it would have to start before any maximum gap ran out.
-  soonest = series.after.find_min_by(spacing => spacing.due else board.days)
-    else panic("it has one for itself")
+  soonest =
+    series.after.find_min_by(rule => rule.due else board.days) else panic("it has one for itself")
   if planned < room_by(board, series, outlook, series.after[soonest].due) { return :crowded }
   :held_back(start_of_wait(course, board.series[soonest].kind, kind))
 }
@@ -107,19 +107,19 @@ fn reason_for(board: Board, course: Course, kind: Str, is_fullest: Bool, effort:
 fn reason_around_fixed(
   take board: Board,
   course: Course,
-  index: Size,
+  series_id: SeriesId,
   is_fullest: Bool,
   effort: Int,
 ) -> Reason {
-  least = count_of(course.planned, board.series[index].kind) + 1
-  board.quota = Quota { series: index, least }
+  least = count_of(course.planned, board.series[series_id].kind) + 1
+  board.quota = Quota { series_id, least }
   match search.any_order(board, effort) {
     :found(_) => return if is_fullest { :crowded } else { :not_found }
     :cut_short => return :not_found
     :impossible => {}
   }
 
-  for from in List.filled_by(board.series.size, at => at).sorted_by(at => at != index) {
+  for from in List.filled_by(board.series.size, at => at).sorted_by(at => at != series_id) {
     to = board.series.find_where(series => series.after[from].due is not none) else continue
     used = start_of_wait(course, board.series[from].kind, board.series[to].kind)
     for edit series in board.series { series.after[from].due = none }

@@ -115,8 +115,8 @@ pub fn plan(
   board = Board.new(studio, course, today)
   found = search.best_order(board, effort)
     else fail refusal.first_unreached(studio, course, today, effort)
-  planned = found.visits.map(slot => {
-    Visit { date: board.date_of(slot.day), kind: board.series[slot.series].kind }
+  planned = found.slots.map(slot => {
+    Visit { date: board.date_of(slot.day), kind: board.series[slot.series_id].kind }
   })
 
   proposed = Course { ..course, planned }
@@ -198,7 +198,7 @@ fn gain_from_releasing(studio: Studio, course: Course, today: Date, effort: Int)
 fn room_in(studio: Studio, course: Course, today: Date, effort: Int) -> (Int, Int) {
   board = Board.new(studio, course, today)
   found = search.best_order(board, effort) else panic("a sound plan is never refused")
-  (found.visits.size, found.most_sessions(board))
+  (found.slots.size, found.most_sessions(board))
 }
 
 // Plans again after the visits on these dates were missed or called off.
