@@ -90,6 +90,10 @@ pub fn Board.date_of(self, day: Int) -> Date {
   @start.plus_days(day) else panic("a board ends within the calendar")
 }
 
+pub fn Board.visit_in(self, slot: Slot) -> Visit {
+  Visit { date: @date_of(slot.day), kind: @series[slot.series_id].kind }
+}
+
 // The slots that a plan scores for keeping, in order. They're the old plan's that are still free,
 // and the fixed ones, even if those were never planned.
 pub fn Board.booked_slots(self) -> List<Slot> {

@@ -3,6 +3,7 @@
 pub module
 
 import time { Date }
+import ./advice { Adviser }
 import ./board { Board }
 import ./breaches { Breach }
 import ./changes { Change }
@@ -13,7 +14,7 @@ import ./promises {
 }
 import ./refusal { Refusal }
 import ./rules
-import ./search
+import ./search { Found }
 import ./shortfall { Shortfall }
 import ./studio { Kind, Studio, StudioError }
 
@@ -115,15 +116,8 @@ pub fn plan(
   board = Board.new(studio, course, today)
   found = search.best_order(board, effort)
     else fail refusal.first_unreached(studio, course, today, effort)
-  planned = found.slots.map(slot => {
-    Visit { date: board.date_of(slot.day), kind: board.series[slot.series_id].kind }
-  })
-
-  proposed = Course { ..course, planned }
-  if not rules.is_sound(studio, proposed, today)
-      or not rules.keeps_her_diary(course, planned, today) {
-    panic("the search proposed a plan that breaks a rule")
-  }
+  planned = found.slots.map(slot => board.visit_in(slot))
+  proposed = with_checked_plan(studio, course, planned, today)
 
   // A restart is dated today at the latest, or the day after a used visit.
   prove every visit in planned {
@@ -135,70 +129,7 @@ pub fn plan(
     every other in 0..at { planned[other].date < later.date }
   }
 
-  is_fullest = planned.size == found.most_sessions(board)
-  unplaced = shortfall.find_all(board, proposed, is_fullest, effort)
-  may_gain = is_fullest and not unplaced.is_empty()
-  (gained_by_restart, restart_gains_nothing) = if may_gain and board.has_a_wait_running() {
-    gain_from_restart(studio, proposed, today, effort)
-  } else {
-    (0, is_fullest)
-  }
-
-  var gained_by_any_day: Size = 0, gained_by_releasing: Size = 0
-  if may_gain {
-    gained_by_any_day = gain_from_any_day(studio, proposed, today, effort)
-    gained_by_releasing = gain_from_releasing(studio, proposed, today, effort)
-  }
-
-  Proposal {
-    course: proposed,
-    changes: changes.between(course.planned, planned),
-    unplaced,
-    gained_by_restart,
-    restart_gains_nothing,
-    gained_by_any_day,
-    gained_by_releasing,
-    past_maximum: breaches.past_maximum(studio, proposed),
-    too_close: breaches.too_close(studio, course.used),
-    clashes: course.used.filter(
-      visit => rules.spoils_a_protected_day(studio, course, visit, today)
-    ),
-    is_best: found.score == found.ceiling,
-  }
-}
-
-// Returns how many more sessions were placed, and whether it's certain that none can be. The
-// course's plan has to be sound. A restart then leaves it sound, so the search loses nothing.
-fn gain_from_restart(
-  studio: Studio,
-  take course: Course,
-  today: Date,
-  effort: Int,
-) -> (Size, Bool) {
-  course.restart(today)
-  (placed, most) = room_in(studio, course, today, effort)
-  (placed - course.planned.size, most == course.planned.size)
-}
-
-fn gain_from_any_day(studio: Studio, course: Course, today: Date, effort: Int) -> Size {
-  if course.weekdays is none and course.notice_days == 0 { return 0 }
-  (placed, _) = room_in(studio, Course { ..course, weekdays: none, notice_days: 0 }, today, effort)
-  placed - course.planned.size
-}
-
-// Releasing can also lose sessions, since a visit may only have been possible on a day she fixed.
-fn gain_from_releasing(studio: Studio, course: Course, today: Date, effort: Int) -> Size {
-  if course.fixed.is_empty() { return 0 }
-  (placed, _) = room_in(studio, Course { ..course, fixed: Set() }, today, effort)
-  max(placed - course.planned.size, 0)
-}
-
-// How many sessions a search places, and the most that any plan could. If the course has fixed
-// visits, its plan has to be sound.
-fn room_in(studio: Studio, course: Course, today: Date, effort: Int) -> (Int, Int) {
-  board = Board.new(studio, course, today)
-  found = search.best_order(board, effort) else panic("a sound plan is never refused")
-  (found.slots.size, found.most_sessions(board))
+  describe(studio, proposed, course.planned, board, found, today, effort)
 }
 
 // Plans again after the visits on these dates were missed or called off.
@@ -285,4 +216,49 @@ pub fn repair(
 
   for date in missed { course.miss(date) }
   plan(studio, course, today, effort)
+}
+
+// The search isn't proved, so nothing that it finds is used until the rules have passed it.
+fn with_checked_plan(studio: Studio, course: Course, planned: [Visit], today: Date) -> Course {
+  proposed = Course { ..course, planned }
+  if not rules.is_sound(studio, proposed, today)
+      or not rules.keeps_her_diary(course, planned, today) {
+    panic("the search proposed a plan that breaks a rule")
+  }
+
+  proposed
+}
+
+// Adds all that she's told about the course's new plan, which was found on this board.
+fn describe(
+  studio: Studio,
+  course: Course,
+  old_plan: [Visit],
+  board: Board,
+  found: Found,
+  today: Date,
+  effort: Int,
+) -> Proposal {
+  proved require has_clear_gaps(studio)
+
+  is_fullest = course.planned.size == found.most_sessions(board)
+  unplaced = shortfall.find_all(board, course, is_fullest, effort)
+  has_unplaced = not unplaced.is_empty()
+  adviser = Adviser { studio, course, board, today, effort, is_fullest, has_unplaced }
+  by_restart = adviser.gain_from(:restart)
+  Proposal {
+    course,
+    changes: changes.between(old_plan, course.planned),
+    unplaced,
+    gained_by_restart: by_restart.sessions,
+    restart_gains_nothing: by_restart.is_ruled_out,
+    gained_by_any_day: adviser.gain_from(:any_day).sessions,
+    gained_by_releasing: adviser.gain_from(:release).sessions,
+    past_maximum: breaches.past_maximum(studio, course),
+    too_close: breaches.too_close(studio, course.used),
+    clashes: course.used.filter(
+      visit => rules.spoils_a_protected_day(studio, course, visit, today)
+    ),
+    is_best: found.score == found.ceiling,
+  }
 }
