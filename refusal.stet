@@ -5,30 +5,15 @@ pub module
 import time { Date, days_between }
 import ./board { Board }
 import ./course { Course, Visit, count_of }
-import ./promises { can_come, heals_in_time }
+import ./obstacles
+import ./rules
 import ./search
 import ./studio { Studio }
 
 // A fixed visit that's at fault. No plan is made until it's released, or the obstacle is gone.
 pub data Refusal { visit: Visit, obstacle: Obstacle }
 
-pub type Obstacle =
-  | not_in_package
-  // Her other sessions of its kind are all used or fixed.
-  | none_left
-  | in_the_past
-  | outside_validity
-  | closed
-  | away
-  | missed
-  | protected_day
-  | big_day
-  // It's within the minimum gap after this visit, which is used or fixed.
-  | too_close(earlier: Visit, minimum: Int)
-  // No plan that keeps the earlier fixed visits leads up to it within the maximum gaps.
-  | out_of_reach
-  // The search found no such plan, but ran out of effort before it could rule one out.
-  | not_found
+pub type Obstacle = obstacles.Obstacle
 
 pub Refusal is Shown {
   fn text(self) -> Text {
@@ -60,30 +45,50 @@ internal fn validate(studio: Studio, course: Course, today: Date) fails Refusal 
 
   fixed = course.fixed.keys()
   for at, visit in fixed {
-    if not course.sessions.has(visit.kind) { fail Refusal { visit, obstacle: :not_in_package } }
-
-    // A valid course has no sessions of a kind that's withdrawn, and its recovery is unknown.
-    if not studio.recovery_days.has(visit.kind) { fail Refusal { visit, obstacle: :none_left } }
-    if in_the_calendar(studio, course, visit, today) is some(obstacle) {
+    if obstacle_to(studio, course, visit, fixed[..at], today) is some(obstacle) {
       fail Refusal { visit, obstacle }
-    }
-
-    if count_of(course.used, visit.kind) + count_of(fixed[..=at], visit.kind)
-        > course.bought(visit.kind) {
-      fail Refusal { visit, obstacle: :none_left }
     }
   }
 
-  visits = course.used + fixed.sorted_by(visit => visit.date)
+  if first_too_close(studio, course) is some(refused) { fail refused }
+}
+
+// What rules this visit out, whatever its gaps. Those that she fixed before it get a session first.
+fn obstacle_to(
+  studio: Studio,
+  course: Course,
+  visit: Visit,
+  fixed_before: [Visit],
+  today: Date,
+) -> Obstacle? {
+  kind = visit.kind
+  if not course.sessions.has(kind) { return :not_in_package }
+
+  // The calendar can't judge a withdrawn kind, whose recovery is unknown. But a valid course has no
+  // sessions of one, so none is left for it.
+  is_offered = studio.recovery_days.has(kind)
+  if is_offered and rules.calendar_obstacle(studio, course, visit, today) is some(obstacle) {
+    return obstacle
+  }
+
+  taken = count_of(course.used, kind) + count_of(fixed_before, kind)
+  if taken >= course.bought(kind) { :none_left } else { none }
+}
+
+// The earliest fixed visit that's within the minimum gap after one that's used or fixed.
+fn first_too_close(studio: Studio, course: Course) -> Refusal? {
+  visits = course.used + course.fixed.keys().sorted_by(visit => visit.date)
   for at in course.used.size..visits.size {
     visit = visits[at]
     for earlier in visits[..at] {
       minimum = studio.min_gap(earlier.kind, visit.kind)
       if days_between(earlier.date, visit.date) < minimum {
-        fail Refusal { visit, obstacle: :too_close(earlier, minimum) }
+        return Refusal { visit, obstacle: :too_close(earlier, minimum) }
       }
     }
   }
+
+  none
 }
 
 // The earliest fixed visit for which no plan is found, along with those before it. The later ones
@@ -102,23 +107,4 @@ internal fn first_unreached(studio: Studio, course: Course, today: Date, effort:
   }
 
   panic("the last of those searches is the one that found no plan")
-}
-
-fn in_the_calendar(studio: Studio, course: Course, visit: Visit, today: Date) -> Obstacle? {
-  claim (result is none)
-    == (heals_in_time(studio, course, visit) and can_come(studio, course, visit.date, today))
-
-  date = visit.date
-  recovery = studio.recovery(visit.kind)
-  if date < today { return :in_the_past }
-  if not (0 <= days_between(course.bought_on, date) < studio.validity_days) {
-    return :outside_validity
-  }
-
-  if not studio.is_open(date) { return :closed }
-  if course.trips.any(trip => trip.has(date)) { return :away }
-  if course.missed.has(date) { return :missed }
-  if course.protected.any(span => span.is_touched(date, recovery)) { return :protected_day }
-  if course.big_day is some(big_day) and days_between(date, big_day) <= recovery { return :big_day }
-  none
 }

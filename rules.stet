@@ -6,6 +6,7 @@ must only panic explicitly
 import time { Date, days_between }
 import ./calendar { Days, weekday_of }
 import ./course { Course, Visit, count_of }
+import ./obstacles { Obstacle }
 import ./promises {
   are_all_spaced, can_come, fits_her_diary, has_no_long_wait, heals_in_time, is_spaced,
 }
@@ -84,21 +85,28 @@ pub fn is_sound(studio: Studio, course: Course, today: Date) -> Bool {
 
 // Whether the calendar allows this visit, leaving the other visits aside.
 pub fn can_book(studio: Studio, course: Course, visit: Visit, today: Date) -> Bool {
-  // The search only tries these days, so refusing a good one would tell her that less fits.
-  claim result
+  calendar_obstacle(studio, course, visit, today) is none
+}
+
+// The first rule of the calendar that this visit breaks.
+pub fn calendar_obstacle(studio: Studio, course: Course, visit: Visit, today: Date) -> Obstacle? {
+  // The search only tries the days that pass, so refusing a good one would tell her that less fits.
+  claim (result is none)
     == (heals_in_time(studio, course, visit) and can_come(studio, course, visit.date, today))
 
+  date = visit.date
   recovery = studio.recovery(visit.kind)
-  if course.big_day is some(big_day) and days_between(visit.date, big_day) <= recovery {
-    return false
+  if date < today { return :in_the_past }
+  if not (0 <= days_between(course.bought_on, date) < studio.validity_days) {
+    return :outside_validity
   }
 
-  visit.date >= today
-    and 0 <= days_between(course.bought_on, visit.date) < studio.validity_days
-    and studio.is_open(visit.date)
-    and not course.trips.any(trip => trip.has(visit.date))
-    and not course.missed.has(visit.date)
-    and not course.protected.any(span => span.is_touched(visit.date, recovery))
+  if not studio.is_open(date) { return :closed }
+  if course.trips.any(trip => trip.has(date)) { return :away }
+  if course.missed.has(date) { return :missed }
+  if course.protected.any(span => span.is_touched(date, recovery)) { return :protected_day }
+  if course.big_day is some(big_day) and days_between(date, big_day) <= recovery { return :big_day }
+  none
 }
 
 // Whether these visits may replace the course's plan, as far as her own diary goes.

@@ -82,10 +82,22 @@ fn reason_for(board: Board, course: Course, kind: Str, is_fullest: Bool, effort:
     }
   }
 
-  if not board.fixed.is_empty() {
-    return reason_around_fixed(board, course, series_id, is_fullest, effort / board.series.size)
+  if board.fixed.is_empty() {
+    reason_by_outlook(board, course, series_id, is_fullest)
+  } else {
+    reason_by_search(board, course, series_id, is_fullest, effort / board.series.size)
   }
+}
 
+// With no fixed visits, a series' outlook says exactly how many of it would fit alone.
+fn reason_by_outlook(
+  board: Board,
+  course: Course,
+  series_id: SeriesId,
+  is_fullest: Bool,
+) -> Reason {
+  series = board.series[series_id]
+  kind = series.kind
   outlook = Outlook.new(board, series_id)
   planned = count_of(course.planned, kind)
   if planned == room_by(board, series, outlook, none) { return :no_time }
@@ -104,7 +116,7 @@ fn reason_for(board: Board, course: Course, kind: Str, is_fullest: Bool, effort:
 
 // A fixed visit may need others ahead of it, which an outlook knows nothing of. So this searches
 // for a plan with one more of the series, and then again as each kind is restarted, its own first.
-fn reason_around_fixed(
+fn reason_by_search(
   take board: Board,
   course: Course,
   series_id: SeriesId,
