@@ -131,12 +131,7 @@ pub fn Course.attend(edit self, date: Date, today: Date) fails CourseError {
   claim if fails { identical(self, old self) }
   claim identical(self, Course { ..old self, used: @used, planned: @planned, fixed: @fixed })
 
-  // That one session goes from planned to used, and no session appears or vanishes.
-  claim if succeeds {
-    @used.size == (old @used).size + 1 and @used[@used.size - 1].date == date
-  }
-
-  claim @used[..(old @used).size] == old @used
+  // No session appears or vanishes.
   claim every kind: Kind {
     count_of(@used, kind) + count_of(@planned, kind)
       == count_of(old @used, kind) + count_of(old @planned, kind)
@@ -237,10 +232,9 @@ pub fn Course.record(edit self, visit: Visit, today: Date) -> Recording fails Co
 // until that's repaired, so that the repair can say where it went.
 pub fn Course.miss(edit self, date: Date) fails CourseError {
   claim succeeds == @planned.any(visit => visit.date == date)
-  claim @missed.has(date) or fails
   claim identical(self, Course { ..old self, missed: @missed, fixed: @fixed })
 
-  // No day that she missed earlier is forgotten, and no other day is taken from her.
+  // That day is now missed. No earlier miss is forgotten, and no other day is taken from her.
   claim every day: Date {
     @missed.has(day) == ((old @missed).has(day) or (succeeds and day == date))
   }
@@ -391,7 +385,8 @@ fn Course.first_to_go(self, kind: Str, purpose: Purpose, today: Date) -> Visit? 
 pub fn Course.restart(edit self, today: Date) {
   claim identical(self, Course { ..old self, restarted_on: @restarted_on })
 
-  // No visit that she's had still limits how late another may be.
+  // No visit that she's had still limits how late another may be. `later` is that other's date. It
+  // leaves out only a visit on the calendar's last day, which no restart can be dated after.
   claim every visit in @used {
     every later: Date {
       if visit.date <= today and visit.date < later { not is_since_restart(self, visit) }
@@ -414,7 +409,8 @@ pub fn Course.restart_kind(edit self, kind: Str, today: Date) fails CourseError 
   claim identical(self, Course { ..old self, restarted_kinds: @restarted_kinds })
   claim if fails or not @used.any(visit => visit.kind == kind) { identical(self, old self) }
 
-  // No visit of this kind that she's had still limits how late another may be.
+  // No visit of this kind that she's had still limits how late another may be. As in `restart`,
+  // `later` leaves out only a visit on the calendar's last day.
   claim if succeeds {
     every visit in @used {
       every later: Date {

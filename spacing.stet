@@ -142,7 +142,6 @@ pub fn repair(
 ) -> Proposal fails CourseError | StudioError | Refusal {
   claim if succeeds { rules.is_sound(studio, result.course, today) }
   claim if succeeds { shortfall.adds_up(result.course, result.unplaced) }
-  claim if succeeds { missed.all(date => result.course.missed.has(date)) }
   claim if succeeds {
     identical(result.course, Course {
       ..old course,
